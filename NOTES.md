@@ -1,0 +1,15 @@
+# Notes
+
+## Open questions about the spec
+- **Are edges directed?** "Precedes" and "reverses" suggest so, and they are. A vertex can have an edge to itself, and there's at most one edge from one vertex to another.
+- **What is it to substitute or merge an edge?** Substituting one puts a graph in its path, and merging one contracts it, so that its two ends become one vertex.
+- **What does "smaller" measure?** How many times the expression mentions a vertex. There's always one operator fewer than that, so counting operators too would change nothing.
+- **How far does "any vertex type" go?** It has to be able to key a Map, since comparing and simplifying look vertices up by hash. That leaves out floats, and types that hold one.
+
+## Rules that must always hold
+1. An overlay has the vertices and edges of both graphs. A connection also has an edge from each vertex of the first to each vertex of the second. Neither has anything else, so connecting distributes over overlaying.
+2. Two graphs are equal exactly when they have the same vertices and edges, however they were written.
+3. Asking whether there's an edge gives the right answer, and never expands the graph.
+4. An edit changes the vertices and edges that I asked it to, and no others.
+5. Simplifying never changes my graph, and only changes its expression to make it smaller.
+6. However deeply my expression is nested, it doesn't overflow the stack.
