@@ -1,0 +1,111 @@
+// An expression is stored in postfix order, so `(a + b) * c` is the tokens `a b + c *`. One loop
+// with a stack of operands can then read it, however deeply it's nested.
+
+pub type Operator = overlay | connect
+pub type Token<V> = vertex(V) | join(Operator)
+
+// Removes the two operands of the operator that a loop has just reached.
+pub fn pop_operands<T>(edit stack: List<T>) -> (T, T) {
+  require stack.size >= 2
+
+  right = pop_operand(edit stack)
+  (pop_operand(edit stack), right)
+}
+
+pub fn pop_operand<T>(edit stack: List<T>) -> T {
+  require stack.size >= 1
+
+  stack.pop() else panic("the stack isn't empty")
+}
+
+// Moves the shorter side's items, so that building up n items takes at most n log n moves.
+pub fn concatenate<T>(take front: Deque<T>, take back: Deque<T>) -> Deque<T> {
+  claim identical(result.items(), front.items() + back.items())
+
+  spec all = front.items() + back.items()
+  if front.size >= back.size {
+    while back.pop_front() is some(item) {
+      invariant identical(front.items() + back.items(), all)
+
+      front.push_back(item)
+    }
+
+    front
+  } else {
+    while front.pop_back() is some(item) {
+      invariant identical(front.items() + back.items(), all)
+
+      back.push_front(item)
+    }
+
+    back
+  }
+}
+
+// The rest of this file says what the tokens mean. It's only for proofs, and is never compiled.
+
+pub spec type Tree<V> = empty | vertex(V) | join(Operator, Tree<V>, Tree<V>)
+
+pub spec fn Tree.is_vertex<V: Equal>(self, x: V) -> Bool {
+  match self {
+    :empty => false
+    :vertex(vertex) => vertex == x
+    :join(_, left, right) => left.is_vertex(x) or right.is_vertex(x)
+  }
+}
+
+pub spec fn Tree.is_edge<V: Equal>(self, x: V, y: V) -> Bool {
+  claim if result { @is_vertex(x) and @is_vertex(y) }
+
+  :join(operator, left, right) = self else return false
+  left.is_edge(x, y)
+    or right.is_edge(x, y)
+    or (operator == :connect and left.is_vertex(x) and right.is_vertex(y))
+}
+
+// The empty graph has no tokens, so it can't be an operand.
+pub spec fn Tree.has_no_gaps(self) -> Bool {
+  match self {
+    :empty => false
+    :vertex(_) => true
+    :join(_, left, right) => left.has_no_gaps() and right.has_no_gaps()
+  }
+}
+
+pub spec fn Tree.tokens(self) -> [Token<V>] {
+  claim if @has_no_gaps() { result.size % 2 == 1 }
+
+  match self {
+    :empty => []
+    :vertex(vertex) => [Token<V>.vertex(vertex)]
+    :join(operator, left, right) => left.tokens() + right.tokens() + [Token<V>.join(operator)]
+  }
+}
+
+// The subexpressions that a loop's stack stands for, once it has read these tokens.
+pub spec fn operands_after<V>(tokens: [Token<V>]) -> [Tree<V>] {
+  last = tokens.last() else return []
+  stack = operands_after(tokens[..tokens.size - 1])
+  rest = stack.size - 2
+  match last {
+    :vertex(vertex) => stack + [Tree<V>.vertex(vertex)]
+    :join(_) if rest < 0 => stack
+    :join(operator) => stack[..rest] + [Tree<V>.join(operator, stack[rest], stack[rest + 1])]
+  }
+}
+
+// Reading a tree's tokens leaves that tree on top of the stack.
+pub proof fn reads_back<V>(before: [Token<V>], tree: Tree<V>) {
+  require tree.has_no_gaps()
+
+  claim identical(operands_after(before + tree.tokens()), operands_after(before) + [tree])
+
+  if tree is :join(_, left, right) {
+    reads_back(before, left)
+    reads_back(before + left.tokens(), right)
+  }
+}
+
+pub proof fn mentions_its_vertices<V: Equal>(tree: Tree<V>, x: V) {
+  claim tree.is_vertex(x) == any token in tree.tokens() { token is :vertex(each) and each == x }
+}
