@@ -5,6 +5,8 @@
 
 pub module
 
+part src/shapes
+
 import cost
 import ./src/postfix {
   Operator, Token, Tree, concatenate, operands_after, pop_operand, pop_operands,

@@ -1,0 +1,39 @@
+// The laws of the algebra. This file is only here for its proofs, and users can't import it.
+import ./sumgraph { Graph }
+
+// This is what `==` means for graphs.
+spec fn is_same(a: Graph<Int>, b: Graph<Int>) -> Bool {
+  (every x: Int { a.is_vertex(x) == b.is_vertex(x) }) and every x: Int {
+    every y: Int { a.is_edge(x, y) == b.is_edge(x, y) }
+  }
+}
+
+pub proof fn connect_distributes_over_overlay(a: Graph<Int>, b: Graph<Int>, c: Graph<Int>) {
+  claim is_same(a.connect(b.overlay(c)), a.connect(b).overlay(a.connect(c)))
+  claim is_same(a.overlay(b).connect(c), a.connect(c).overlay(b.connect(c)))
+}
+
+pub proof fn both_are_associative(a: Graph<Int>, b: Graph<Int>, c: Graph<Int>) {
+  claim is_same(a.overlay(b).overlay(c), a.overlay(b.overlay(c)))
+  claim is_same(a.connect(b).connect(c), a.connect(b.connect(c)))
+}
+
+pub proof fn overlay_ignores_order_and_repeats(a: Graph<Int>, b: Graph<Int>) {
+  claim is_same(a.overlay(b), b.overlay(a))
+  claim is_same(a.overlay(a), a)
+}
+
+pub proof fn empty_changes_nothing(a: Graph<Int>) {
+  claim is_same(a.overlay(Graph<Int>.empty()), a)
+  claim is_same(a.connect(Graph<Int>.empty()), a)
+  claim is_same(Graph<Int>.empty().connect(a), a)
+}
+
+pub proof fn a_product_is_its_pairs(a: Graph<Int>, b: Graph<Int>, c: Graph<Int>) {
+  claim is_same(a.connect(b).connect(c), a.connect(b).overlay(a.connect(c)).overlay(b.connect(c)))
+}
+
+// Nobody who follows an edge arrives at a vertex that the graph doesn't have.
+pub proof fn no_edge_dangles(a: Graph<Int>, from: Int, to: Int) {
+  claim if a.has_edge(from, to) { a.has_vertex(from) and a.has_vertex(to) }
+}
