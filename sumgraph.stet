@@ -5,7 +5,7 @@
 
 pub module
 
-part src/shapes
+part src/shapes, src/folding
 
 import cost
 import ./src/postfix {
