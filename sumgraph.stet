@@ -5,7 +5,7 @@
 
 pub module
 
-part src/shapes, src/folding
+part src/shapes, src/folding, src/vertex_edits, proofs/substitution
 
 import cost
 import ./src/postfix {
@@ -68,6 +68,9 @@ pub fn Graph.connect(take self, take other: Graph<V>) -> Graph<V> {
 }
 
 fn Graph.join(take self, operator: Operator, take other: Graph<V>) -> Graph<V> {
+  claim identical(result.tree, @tree.joined(operator, other.tree))
+  claim result.size() == @size() + other.size()
+
   if @is_empty() { return other }
   if other.is_empty() { return self }
 

@@ -63,6 +63,12 @@ pub spec fn Tree.is_edge<V: Equal>(self, x: V, y: V) -> Bool {
     or (operator == :connect and left.is_vertex(x) and right.is_vertex(y))
 }
 
+pub spec fn Tree.joined(self, operator: Operator, other: Tree<V>) -> Tree<V> {
+  if self is :empty { return other }
+  if other is :empty { return self }
+  :join(operator, self, other)
+}
+
 // The empty graph has no tokens, so it can't be an operand.
 pub spec fn Tree.has_no_gaps(self) -> Bool {
   match self {

@@ -52,3 +52,10 @@ pub fn observe(graph: Graph<Int>, limit: Int = 6) -> Model {
 
   model
 }
+
+pub fn Model.map(self, rename: fn(Int) -> Int) -> Model {
+  Model {
+    vertices: Set.of(@vertices.map(rename)),
+    edges: Set.of(@edges.map(((from, to)) => (rename(from), rename(to)))),
+  }
+}

@@ -1,0 +1,50 @@
+// What substituting does to a tree, and so to its vertices and edges.
+
+part of sumgraph
+
+spec fn substituted<V, W: Key + Copy + Owned>(
+  tree: Tree<V>,
+  graph_for: pure fn(V) -> Graph<W>,
+) -> Tree<W> {
+  match tree {
+    :empty => :empty
+    :vertex(vertex) => graph_for(vertex).tree
+    :join(operator, left, right) =>
+      substituted(left, graph_for).joined(operator, substituted(right, graph_for))
+  }
+}
+
+proof fn substituted_vertices<V: Equal, W: Key + Copy + Owned>(
+  tree: Tree<V>,
+  graph_for: pure fn(V) -> Graph<W>,
+  x: W,
+) {
+  claim substituted(tree, graph_for).is_vertex(x)
+    == any a: V { tree.is_vertex(a) and graph_for(a).is_vertex(x) }
+
+  if tree is :join(_, left, right) {
+    substituted_vertices(left, graph_for, x)
+    substituted_vertices(right, graph_for, x)
+  }
+}
+
+proof fn substituted_edges<V: Equal, W: Key + Copy + Owned>(
+  tree: Tree<V>,
+  graph_for: pure fn(V) -> Graph<W>,
+  x: W,
+  y: W,
+) {
+  claim substituted(tree, graph_for).is_edge(x, y)
+    == ((any a: V { tree.is_vertex(a) and graph_for(a).is_edge(x, y) }) or any a: V {
+      any b: V {
+        tree.is_edge(a, b) and graph_for(a).is_vertex(x) and graph_for(b).is_vertex(y)
+      }
+    })
+
+  if tree is :join(_, left, right) {
+    substituted_edges(left, graph_for, x, y)
+    substituted_edges(right, graph_for, x, y)
+    substituted_vertices(left, graph_for, x)
+    substituted_vertices(right, graph_for, y)
+  }
+}

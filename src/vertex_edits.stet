@@ -1,0 +1,123 @@
+// Edits to vertices, which are all made by substituting a graph for each mention of one.
+//
+// The closures have to be pure, since a vertex can be mentioned many times, and every mention must
+// get the same answer.
+
+part of sumgraph
+
+// Replaces each vertex with a graph. An edge between two vertices becomes an edge from everything
+// in the first one's graph to everything in the second one's.
+pub fn Graph.substitute<V, W: Key + Copy + Owned>(
+  self,
+  graph_for: pure fn(V) -> Graph<W>,
+) -> Graph<W> {
+  claim every x: W {
+    result.is_vertex(x) == any a: V { @is_vertex(a) and graph_for(a).is_vertex(x) }
+  } by {
+    substituted_vertices(@tree, graph_for, x)
+  }
+
+  claim every x: W {
+    every y: W {
+      result.is_edge(x, y)
+        == ((any a: V { @is_vertex(a) and graph_for(a).is_edge(x, y) }) or any a: V {
+          any b: V {
+            @is_edge(a, b) and graph_for(a).is_vertex(x) and graph_for(b).is_vertex(y)
+          }
+        })
+    }
+  } by {
+    substituted_edges(@tree, graph_for, x, y)
+  }
+
+  if @is_empty() { return Graph.empty() }
+  proof postfix.reads_back([], @tree)
+
+  var stack = List<Graph<W>>()
+  for at, token in @tokens {
+    spec trees = operands_after(@tokens.items()[..at])
+
+    invariant stack.size == trees.size
+    invariant every i, tree in trees { identical(stack[i].tree, substituted(tree, graph_for)) }
+
+    match token {
+      :vertex(vertex) => stack.push(graph_for(vertex))
+      :join(operator) => {
+        (left, right) = pop_operands(edit stack)
+        stack.push(left.join(operator, right))
+      }
+    }
+  }
+
+  pop_operand(edit stack)
+}
+
+// Renames each vertex. Those that get the same name are merged.
+pub fn Graph.map<V, W: Key + Copy + Owned>(self, rename: pure fn(V) -> W) -> Graph<W> {
+  claim every x: W {
+    result.is_vertex(x) == any a: V { @is_vertex(a) and rename(a) == x }
+  }
+
+  claim every x: W {
+    every y: W {
+      result.is_edge(x, y) == any a: V {
+        any b: V { @is_edge(a, b) and rename(a) == x and rename(b) == y }
+      }
+    }
+  }
+
+  @substitute(vertex => Graph<W>.vertex(rename(vertex)))
+}
+
+// Keeps the vertices that pass the test, and the edges between them.
+pub fn Graph.filter_vertices(self, keep: pure fn(V) -> Bool) -> Graph<V> {
+  claim every x: V { result.is_vertex(x) == (@is_vertex(x) and keep(x)) }
+  claim every x: V {
+    every y: V {
+      result.is_edge(x, y) == (@is_edge(x, y) and keep(x) and keep(y))
+    }
+  }
+
+  @substitute(vertex => if keep(vertex) { Graph<V>.vertex(vertex) } else { Graph<V>.empty() })
+}
+
+// Removes a vertex, and every edge to or from it.
+pub fn Graph.remove_vertex(self, vertex: V) -> Graph<V> {
+  claim every x: V { result.is_vertex(x) == (@is_vertex(x) and x != vertex) }
+  claim every x: V {
+    every y: V {
+      result.is_edge(x, y) == (@is_edge(x, y) and x != vertex and y != vertex)
+    }
+  }
+
+  @filter_vertices(each => each != vertex)
+}
+
+// Puts a graph in place of one vertex. Each vertex of that graph gets the old one's edges.
+pub fn Graph.replace_vertex(self, vertex: V, replacement: Graph<V>) -> Graph<V> {
+  @substitute(each => if each == vertex { copy replacement } else { Graph<V>.vertex(each) })
+}
+
+// Merges the vertices that pass the test into one, which may be new or already in the graph. It
+// gets all of their edges, so an edge between two of them becomes a loop.
+pub fn Graph.merge_vertices(self, should_merge: pure fn(V) -> Bool, into: V) -> Graph<V> {
+  claim every x: V {
+    result.is_vertex(x) == any a: V {
+      @is_vertex(a) and x == if should_merge(a) { into } else { a }
+    }
+  }
+
+  claim every x: V {
+    every y: V {
+      result.is_edge(x, y) == any a: V {
+        any b: V {
+          @is_edge(a, b)
+            and x == (if should_merge(a) { into } else { a })
+            and y == (if should_merge(b) { into } else { b })
+        }
+      }
+    }
+  }
+
+  @map(vertex => if should_merge(vertex) { copy into } else { copy vertex })
+}

@@ -1,0 +1,54 @@
+import sumgraph { Graph }
+import ./model { Model, Recipe, Vertex, observe }
+
+fn substituted(model: Model, model_for: fn(Int) -> Model) -> Model {
+  var whole = Model {}
+  for vertex in model.vertices { whole = whole.overlay(model_for(vertex)) }
+  for (from, to) in model.edges {
+    whole = whole.overlay(model_for(from).connect(model_for(to)))
+  }
+
+  whole
+}
+
+test "substituting agrees with the model" (recipe: Recipe, parts: [Recipe; 6]) {
+  expect observe(recipe.graph().substitute(vertex => parts[vertex].graph()))
+    == substituted(recipe.model(), vertex => parts[vertex].model())
+}
+
+test "replacing one vertex agrees with the model" (recipe: Recipe, vertex: Vertex, part: Recipe) {
+  expect observe(recipe.graph().replace_vertex(vertex, part.graph()))
+    == substituted(recipe.model(), v => if v == vertex {
+      part.model()
+    } else {
+      Model { vertices: Set.of([v]) }
+    })
+}
+
+test "renaming agrees with the model" (recipe: Recipe, names: [Vertex; 6]) {
+  renamed = recipe.graph().map(vertex => Int(names[vertex]))
+  expect observe(renamed) == recipe.model().map(vertex => names[vertex])
+  expect renamed.size() == recipe.graph().size()
+}
+
+test "merging agrees with the model" (recipe: Recipe, is_merged: [Bool; 6], into: Vertex) {
+  expect observe(recipe.graph().merge_vertices(vertex => is_merged[vertex], into))
+    == recipe.model().map(vertex => if is_merged[vertex] { Int(into) } else { vertex })
+}
+
+test "filtering agrees with the model" (recipe: Recipe, is_kept: [Bool; 6]) {
+  model = recipe.model()
+  filtered = recipe.graph().filter_vertices(vertex => is_kept[vertex])
+  expect observe(filtered).vertices == model.vertices.filter(vertex => is_kept[vertex])
+  expect observe(filtered).edges
+    == model.edges.filter(((from, to)) => is_kept[from] and is_kept[to])
+  expect filtered.size() <= recipe.graph().size()
+}
+
+test "an edit is made inside the expression" {
+  graph = Graph.biclique([1, 2], [3, 4])
+  expect "{graph.remove_vertex(2)}" == "1 * (3 + 4)"
+  expect "{graph.filter_vertices(vertex => vertex > 2)}" == "3 + 4"
+  expect "{graph.replace_vertex(3, Graph.edge(5, 6))}" == "(1 + 2) * (5 * 6 + 4)"
+  expect "{graph.map(vertex => "v{vertex}")}" == "(v1 + v2) * (v3 + v4)"
+}
