@@ -5,7 +5,7 @@
 
 pub module
 
-part src/shapes, src/folding, src/vertex_edits, proofs/substitution
+part src/shapes, src/folding, src/neighbors, src/vertex_edits, proofs/substitution
 
 import cost
 import ./src/postfix {
