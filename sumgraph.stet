@@ -5,7 +5,8 @@
 
 pub module
 
-part src/shapes, src/folding, src/neighbors, src/vertex_edits, proofs/substitution
+part src/shapes, src/folding, src/neighbors, src/vertex_edits, src/edge_edits, src/absorbing
+part proofs/substitution
 
 import cost
 import ./src/postfix {

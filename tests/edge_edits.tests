@@ -1,0 +1,48 @@
+import sumgraph { Graph }
+import ./model { Model, Recipe, Vertex, observe }
+
+fn without(model: Model, edge: (Int, Int)) -> Model {
+  Model { ..model, edges: model.edges.filter(other => other != edge) }
+}
+
+test "reversing agrees with the model" (recipe: Recipe) {
+  model = recipe.model()
+  reversed = recipe.graph().reversed()
+  expect observe(reversed)
+    == Model { ..model, edges: Set.of(model.edges.map(((from, to)) => (to, from))) }
+  expect reversed.size() == recipe.graph().size()
+}
+
+test "each edit to one edge agrees with the model" (recipe: Recipe, between: Recipe) {
+  graph = recipe.graph()
+  model = recipe.model()
+  for (from, to) in model.edges {
+    rest = without(model, (from, to))
+    start = Model { vertices: Set.of([from]) }
+    end = Model { vertices: Set.of([to]) }
+    expect observe(graph.remove_edge(from, to)) == rest
+    expect observe(graph.reverse_edge(from, to)) == rest.overlay(end.connect(start))
+    expect observe(graph.contract_edge(from, to))
+      == rest.map(vertex => if vertex == to { from } else { vertex })
+    expect observe(graph.replace_edge(from, to, between.graph()))
+      == rest.overlay(start.connect(between.model())).overlay(between.model().connect(end))
+
+    expect graph.remove_edge(from, to).size()
+      <= graph.size() + 1 + rest.edges.count(edge => edge.0 == from or edge.1 == from)
+  }
+}
+
+test "editing an edge that isn't there changes nothing" (recipe: Recipe, from: Vertex, to: Vertex) {
+  graph = recipe.graph()
+  if recipe.model().edges.has((from, to)) { return }
+  expect "{graph.remove_edge(from, to)}" == "{graph}"
+  expect "{graph.reverse_edge(from, to)}" == "{graph}"
+  expect "{graph.contract_edge(from, to)}" == "{graph}"
+  expect "{graph.replace_edge(from, to, Graph.vertex(9))}" == "{graph}"
+}
+
+test "removing many edges from one vertex doesn't pile up its neighbors" {
+  var graph = Graph.biclique(List.filled_by(100, i => i), List.filled_by(100, i => 100 + i))
+  for to in 100..150 { graph = graph.remove_edge(0, to) }
+  expect graph.size() == 99 + 100 + 1 + 50
+}
