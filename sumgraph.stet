@@ -6,9 +6,10 @@
 pub module
 
 part src/shapes, src/folding, src/neighbors, src/vertex_edits, src/edge_edits, src/absorbing
-part proofs/substitution
+part src/all_edges, proofs/substitution
 
 import cost
+import ./src/sweep { Sweep }
 import ./src/postfix {
   Operator, Token, Tree, concatenate, operands_after, pop_operand, pop_operands,
 }

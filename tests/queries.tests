@@ -13,3 +13,20 @@ test "vertices and neighbors agree with the model" (recipe: Recipe, vertex: Vert
 test "vertices come in the order of their first mention" {
   expect Graph.vertex(9).overlay(Graph.path([3, 9, 1])).vertices().keys() == [9, 3, 1]
 }
+
+test "each edge is listed and counted once" (recipe: Recipe) {
+  expect recipe.graph().edges().sorted() == recipe.model().edges.keys().sorted()
+  expect recipe.graph().edge_count() == recipe.model().edges.size
+}
+
+data Found { from: Int, to: Int }
+
+test "each_edge stops at its closure's first failure" {
+  var calls = 0
+  expect Graph.biclique([1], [2, 3]).each_edge((from, to) => {
+    calls += 1
+    fail Found { from, to }
+  }) fails Found { from: 1, .. }
+
+  expect calls == 1
+}

@@ -1,0 +1,34 @@
+// Questions about all of a graph's edges. Only `edges` holds them all at once.
+
+part of sumgraph
+
+// Counts an edge once, however many times the expression makes it.
+pub fn Graph.edge_count(self) -> Int {
+  var count = 0
+  @each_source(@vertices(), (_, targets) => { count += targets.size })
+  count
+}
+
+// Calls `visit` once for each edge, in no particular order. It stops at the first call that fails.
+pub fn Graph.each_edge<V, E>(self, visit: fn(V, V) fails E) fails E {
+  vertices = @vertices()
+  @each_source(vertices, (source, targets) => {
+    for target in targets { visit(vertices.key_at(source), vertices.key_at(target)) }
+  })
+}
+
+// Lists each edge once, in no particular order. A dense graph's list is far larger than the graph.
+pub fn Graph.edges(self) -> List<(V, V)> {
+  var edges = List<(V, V)>()
+  @each_edge((from, to) => edges.push((from, to)))
+  edges
+}
+
+// Calls `visit` with each vertex and its successors, as positions in `vertices`.
+fn Graph.each_source<V, E>(self, vertices: Set<V>, visit: fn(Int, Set<Int>) fails E) fails E {
+  var cursor = Sweep.new(self, vertices)
+  for source in sweep.visiting_order([cursor], vertices.size) {
+    cursor.move_to(source)
+    visit(source, cursor.targets)
+  }
+}
