@@ -1,5 +1,6 @@
 // A plain model of a graph, which lists every vertex and edge, and recipes that build the same
 // graph both ways.
+import random
 import sumgraph { Graph }
 
 // With so few vertices, generated graphs often have loops and repeated vertices.
@@ -58,4 +59,29 @@ pub fn Model.map(self, rename: fn(Int) -> Int) -> Model {
     vertices: Set.of(@vertices.map(rename)),
     edges: Set.of(@edges.map(((from, to)) => (rename(from), rename(to)))),
   }
+}
+
+// A graph with this many mentions of vertices below the limit. Generated recipes are small, and
+// these can be as large and as sparse as a test likes.
+pub fn random_graph(edit rng: random.Rng, size: Int, limit: Int) -> (Graph<Int>, Model) {
+  if size == 1 {
+    vertex = rng.below(limit)
+    return (Graph<Int>.vertex(vertex), Model { vertices: Set<Int>.of([vertex]) })
+  }
+
+  left_size = 1 + rng.below(size - 1)
+  (left, left_model) = random_graph(edit rng, left_size, limit)
+  (right, right_model) = random_graph(edit rng, size - left_size, limit)
+
+  // Large products are rare, or nearly every graph would have every edge.
+  if rng.below(size + 2) < 3 {
+    (left.connect(right), left_model.connect(right_model))
+  } else {
+    (left.overlay(right), left_model.overlay(right_model))
+  }
+}
+
+// The model's graph, written an edge at a time.
+pub fn Model.listed(self) -> Graph<Int> {
+  Graph.of_edges(@edges.keys()).overlay(Graph.of_vertices(@vertices.keys()))
 }
