@@ -1,5 +1,6 @@
+import random
 import sumgraph { Graph }
-import ./model { Model, Recipe, Vertex, observe }
+import ./model { Model, Recipe, Vertex, observe, random_graph }
 
 fn without(model: Model, edge: (Int, Int)) -> Model {
   Model { ..model, edges: model.edges.filter(other => other != edge) }
@@ -45,4 +46,23 @@ test "removing many edges from one vertex doesn't pile up its neighbors" {
   var graph = Graph.biclique(List.filled_by(100, i => i), List.filled_by(100, i => 100 + i))
   for to in 100..150 { graph = graph.remove_edge(0, to) }
   expect graph.size() == 99 + 100 + 1 + 50
+}
+
+test "filtering edges agrees with the model" (seed: u32) {
+  var rng = random.new(seed)
+  (graph, model) = random_graph(edit rng, 1 + rng.below(30), 10)
+  rarity = 1 + rng.below(20)
+  is_kept = List.filled_by(100, _ => rng.below(rarity) > 0)
+  expect observe(graph.filter_edges((from, to) => is_kept[10 * from + to]), 10)
+    == Model { ..model, edges: model.edges.filter(((from, to)) => is_kept[10 * from + to]) }
+}
+
+test "filtering edges keeps a dense graph compact" {
+  clique = Graph.clique(List.filled_by(100, i => i))
+  expect "{clique.filter_edges((_, _) => true)}" == "{clique}"
+  expect clique.filter_edges((_, _) => false).size() == 100
+  expect clique.filter_edges((from, to) => from != 50 and to != 50).size() == 100
+
+  biclique = Graph.biclique(List.filled_by(100, i => i), List.filled_by(100, i => 100 + i))
+  expect biclique.filter_edges((from, to) => from % 2 == to % 2).size() <= 300
 }
