@@ -6,13 +6,15 @@
 pub module
 
 part src/shapes, src/folding, src/neighbors, src/vertex_edits, src/edge_edits, src/absorbing
-part src/all_edges, src/comparing, proofs/substitution
+part src/all_edges, src/comparing, src/simplifying, proofs/substitution
 
 import cost
-import ./src/sweep { Sweep }
+import ./src/factoring
 import ./src/postfix {
   Operator, Token, Tree, concatenate, operands_after, pop_operand, pop_operands,
 }
+import ./src/sweep { Sweep }
+import ./src/terms { Terms }
 
 pub type Graph<V: Key + Copy + Owned> { tokens: Deque<Token<V>>, tree: ProofOnly<Tree<V>> }
   claim identical(@tokens.items(), @tree.tokens())

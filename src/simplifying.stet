@@ -1,0 +1,46 @@
+// The simplifier. Rules propose rewrites, and this file decides which to accept.
+
+part of sumgraph
+
+// An equal graph with a smaller expression, or else this one as it is. It goes on until no rule
+// helps, but the result isn't always the smallest possible.
+pub fn Graph.simplified(self) -> Graph<V> {
+  claim result.size() < @size() or identical(result, self)
+  claim identical(result, self) or result == self
+
+  var best = copy self
+  loop {
+    decreases best.size()
+
+    before = best.size()
+    best.accept_if_smaller(best.absorb_vertices())
+    for rule in Rule.all { best.try_rule(rule) }
+    if best.size() == before { break }
+  }
+
+  if best.size() == @size() { return self }
+  if best != self { panic("simplifying changed the graph") }
+  best
+}
+
+type Rule = factor_whole
+
+fn Graph.try_rule(edit self, rule: Rule) {
+  @accept_if_smaller(@rewritten(rule))
+  @accept_if_smaller(@reversed().rewritten(rule).reversed())
+}
+
+fn Graph.accept_if_smaller(edit self, take candidate: Graph<V>) {
+  claim identical(self, if candidate.size() < (old self).size() { candidate } else { old self })
+
+  if candidate.size() < @size() { self = candidate }
+}
+
+// Applies a rule to every sum in the expression.
+fn Graph.rewritten(self, rule: Rule) -> Graph<V> {
+  var store = Terms.new(), vertices = Set<V>()
+  root = store.add_graph(self, edit vertices) else return self
+  store.to_graph(root, vertices, (edit terms, products) => match rule {
+    :factor_whole => factoring.factor_whole(edit terms, products)
+  })
+}

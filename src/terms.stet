@@ -1,0 +1,145 @@
+// The simplifier's form of an expression. Each distinct subexpression is stored once and has an id,
+// so comparing two takes one step. A sum forgets the order and the repeats of its summands.
+import ../sumgraph { Graph }
+import ./postfix { Operator, concatenate, pop_operand, pop_operands }
+
+pub type Id = Int
+pub data Product { left: Id, right: Id }
+
+// A sum has two or more summands, sorted by id, and none of them is a sum.
+pub type Term = vertex(Int) | sum(List<Id>) | product(Product)
+
+pub type Terms { sizes: Map<Term, Int> }
+
+pub fn Terms.new() -> Terms { Terms { sizes: Map() } }
+
+pub fn Terms.get(self, id: Id) -> read Term { @sizes.key_at(id) }
+
+// How many times the term mentions a vertex, when it's written out.
+pub fn Terms.size(self, id: Id) -> Int { @sizes.value_at(id) }
+
+// A term that isn't a sum is its own only summand.
+pub fn Terms.summands(self, id: Id) -> List<Id> {
+  if @get(id) is :sum(summands) { summands } else { [id] }
+}
+
+pub fn Terms.product(edit self, product: Product) -> Id {
+  @sizes.position_or_insert(:product(product), @size(product.left) + @size(product.right))
+}
+
+pub fn Terms.sum(edit self, parts: [Id]) -> Id {
+  require not parts.is_empty()
+
+  var summands = List<Id>()
+  for part in parts {
+    if @get(part) is :sum(inner) { summands.extend(inner) } else { summands.push(part) }
+  }
+
+  summands.sort()
+  summands.dedup()
+  if summands is [only] { return only }
+
+  size = summands.sum(summand => @size(summand))
+  @sizes.position_or_insert(:sum(summands), size)
+}
+
+// Operands that are all joined by the same operator, however they were grouped.
+data Run { operator: Operator, operands: Deque<Id> }
+
+// Stores a graph's expression, with each vertex as its position in `vertices`. Returns none if it's
+// empty.
+pub fn Terms.add_graph<V: Key + Copy + Owned>(
+  edit self,
+  graph: Graph<V>,
+  edit vertices: Set<V>,
+) -> Id? {
+  whole = try graph.fold<Run>((take node) => match take node {
+    :vertex(vertex) => {
+      vertices.add(vertex)
+      number = vertices.position(vertex) else panic("it was just added")
+      Run {
+        operator: :overlay,
+        operands: Deque<Id>.of([@sizes.position_or_insert(:vertex(number), 1)]),
+      }
+    }
+    :overlay(left, right) => @join_runs(:overlay, left, right)
+    :connect(left, right) => @join_runs(:connect, left, right)
+  })
+
+  @close_run(whole)
+}
+
+fn Terms.join_runs(edit self, operator: Operator, take left: Run, take right: Run) -> Run {
+  Run {
+    operator,
+    operands: concatenate(@operands_for(operator, left), @operands_for(operator, right)),
+  }
+}
+
+fn Terms.operands_for(edit self, operator: Operator, take run: Run) -> Deque<Id> {
+  if run.operator == operator or run.operands.size == 1 {
+    run.operands
+  } else {
+    Deque<Id>.of([@close_run(run)])
+  }
+}
+
+// Products are grouped to the right, so that `left` is the first factor.
+fn Terms.close_run(edit self, take run: Run) -> Id {
+  var operands = run.operands.into_list()
+  if run.operator == :overlay { return @sum(operands) }
+
+  var right = pop_operand(edit operands)
+  for left in reverse operands { right = @product(Product { left, right }) }
+  right
+}
+
+type Step = write(Id) | join(Operator)
+
+// Writes a term out as a graph, from the top down. In each sum, it first replaces the products with
+// the terms that `rewrite` returns for them, and then carries on inside those.
+pub fn Terms.to_graph<V: Key + Copy + Owned>(
+  edit self,
+  root: Id,
+  vertices: Set<V>,
+  rewrite: fn(edit Terms, [Product]) -> List<Id>,
+) -> Graph<V> {
+  var steps: List<Step> = [:write(root)], written = List<Graph<V>>()
+  while steps.pop() is some(step) {
+    match step {
+      :write(id) => match @get(id) {
+        :vertex(number) => written.push(Graph<V>.vertex(vertices.key_at(number)))
+        :product(product) =>
+          steps.extend([:join(:connect), :write(product.right), :write(product.left)])
+        :sum(_) => {
+          summands = @rewrite_sum(id, rewrite)
+          for summand in reverse summands[1..] { steps.extend([:join(:overlay), :write(summand)]) }
+          steps.push(:write(summands[0]))
+        }
+      }
+      :join(operator) => {
+        (left, right) = pop_operands(edit written)
+        written.push(match operator {
+          :overlay => left.overlay(right)
+          :connect => left.connect(right)
+        })
+      }
+    }
+  }
+
+  pop_operand(edit written)
+}
+
+fn Terms.rewrite_sum(
+  edit self,
+  sum: Id,
+  rewrite: fn(edit Terms, [Product]) -> List<Id>,
+) -> List<Id> {
+  var others = List<Id>(), products = List<Product>()
+  for summand in @summands(sum) {
+    if @get(summand) is :product(product) { products.push(product) } else { others.push(summand) }
+  }
+
+  if products.size < 2 { return @summands(sum) }
+  others + rewrite(edit self, products)
+}

@@ -1,0 +1,43 @@
+import random
+import sumgraph { Graph }
+import ./model { Recipe, observe, random_graph }
+
+fn numbers(from: Int, count: Size) -> List<Int> { List.filled_by(count, i => from + i) }
+
+test "shared sources and shared targets are factored out" {
+  expect "{Graph.of_edges([(1, 2), (1, 3)]).simplified()}" == "1 * (2 + 3)"
+  expect "{Graph.of_edges([(1, 3), (2, 3)]).simplified()}" == "(1 + 2) * 3"
+  expect "{Graph.clique([1, 2, 3]).overlay(Graph.clique([1, 2, 4])).simplified()}"
+    == "1 * 2 * (3 + 4)"
+}
+
+test "repeats are dropped, but a loop isn't a repeat" {
+  expect "{Graph.of_vertices([1, 2, 1]).simplified()}" == "1 + 2"
+  expect "{Graph.vertex(2).overlay(Graph.edge(1, 2)).simplified()}" == "1 * 2"
+  expect Graph.biclique([1, 2], [3]).overlay(Graph.biclique([2, 1], [3])).simplified().size() == 3
+  expect "{Graph.edge(1, 1).simplified()}" == "1 * 1"
+}
+
+test "a biclique that's listed in any order becomes one product" {
+  var edges = Graph.biclique(numbers(0, 30), numbers(30, 20)).edges(), rng = random.new(1)
+  rng.shuffle(edit edges)
+  expect Graph.of_edges(edges).simplified().size() == 50
+}
+
+fn check_simplified(graph: Graph<Int>, limit: Int) {
+  simpler = graph.simplified()
+  expect observe(simpler, limit) == observe(graph, limit)
+  expect simpler.size() < graph.size() or "{simpler}" == "{graph}"
+  expect "{simpler.simplified()}" == "{simpler}"
+}
+
+test "a small graph is kept, and its expression shrinks or stays as it is" (recipe: Recipe) {
+  check_simplified(recipe.graph(), 6)
+}
+
+test "so is a larger one, written either way" (seed: u32) {
+  var rng = random.new(seed)
+  (graph, model) = random_graph(edit rng, 1 + rng.below(40), 12)
+  check_simplified(graph, 12)
+  check_simplified(model.listed(), 12)
+}
