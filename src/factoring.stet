@@ -11,3 +11,101 @@ pub fn factor_whole(edit terms: Terms, products: [Product]) -> List<Id> {
 
   rights_of.map((left, rights) => terms.product(Product { left, right: terms.sum(rights) }))
 }
+
+// A product, and the summands of its left operand that some other product has there too.
+data Row { product: Product, shared: List<Id> }
+
+// The rows from `from` up to `to`, which have the same first `depth` shared summands.
+data Group { from: Size, to: Size, depth: Size }
+
+// `(s + a) * x + (s + b) * y` becomes `s * (x + y) + a * x + b * y`, if s is large enough to pay
+// for writing x and y twice.
+//
+// Finding the best groups is NP-hard. This sorts each row's summands with the commonest first,
+// sorts the rows, and considers each run of rows that begin alike.
+pub fn factor_parts(edit terms: Terms, products: [Product]) -> List<Id> {
+  rows = sorted_rows(terms, products)
+  var is_used = List.filled(rows.size, false), summands = List<Id>()
+  for group in groups_that_save(terms, rows) {
+    if is_used[group.from..group.to].has(true) { continue }
+    is_used[group.from..group.to].fill(true)
+
+    members = rows[group.from..group.to]
+    common = Set.of(members[0].shared[..group.depth])
+    summands.push(terms.product(Product {
+      left: terms.sum(common.keys()),
+      right: terms.sum(members.map(row => row.product.right)),
+    }))
+
+    for row in members {
+      rest = terms.summands(row.product.left).filter(id => not common.has(id))
+      if not rest.is_empty() {
+        summands.push(terms.product(Product { left: terms.sum(rest), right: row.product.right }))
+      }
+    }
+  }
+
+  for at, row in rows {
+    if not is_used[at] { summands.push(terms.product(row.product)) }
+  }
+
+  summands
+}
+
+fn sorted_rows(terms: Terms, products: [Product]) -> List<Row> {
+  var counts = Map<Id, Int>()
+  for product in products {
+    for id in terms.summands(product.left) { counts.increment(id) }
+  }
+
+  var rows = products.map(product => {
+    var shared = terms.summands(product.left).filter(id => counts[id] > 1)
+    shared.sort_by_int(id => -counts[id])
+    Row { product, shared }
+  })
+
+  rows.sort_with((a, b) => a.shared < b.shared)
+  rows
+}
+
+// The groups that would make the expression smaller, best first.
+fn groups_that_save(terms: Terms, rows: [Row]) -> List<Group> {
+  var found = List<(Group, Int)>()
+
+  // Each group goes with the size of the summands that its rows have in common.
+  var pending: List<(Group, Int)> = [(Group { from: 0, to: rows.size, depth: 0 }, 0)]
+  while pending.pop() is some((group, common_size)) {
+    members = rows[group.from..group.to]
+    saved = saving(terms, members, common_size)
+    if saved > 0 { found.push((group, saved)) }
+
+    var from = group.from
+    for run in members.chunks_by(row => row.shared.get(group.depth)) {
+      if run.size > 1 and run[0].shared.get(group.depth) is some(next) {
+        pending.push(
+          (
+            Group { from, to: from + run.size, depth: group.depth + 1 },
+            common_size + terms.size(next),
+          )
+        )
+      }
+
+      from += run.size
+    }
+  }
+
+  found.sort_by_int(((_, saved)) => -saved)
+  found.map(((group, _)) => group)
+}
+
+// The common part is written once for all the rows, but a row that has more on its left has to
+// write its right operand a second time.
+fn saving(terms: Terms, rows: [Row], common_size: Int) -> Int {
+  repeated = rows.sum(row => if terms.size(row.product.left) > common_size {
+    terms.size(row.product.right)
+  } else {
+    0
+  })
+
+  (rows.size - 1) * common_size - repeated
+}

@@ -24,6 +24,25 @@ test "a biclique that's listed in any order becomes one product" {
   expect Graph.of_edges(edges).simplified().size() == 50
 }
 
+fn two_stars(shared_count: Size) -> Graph<Int> {
+  Graph.biclique([1], numbers(10, shared_count) + [3])
+    .overlay(Graph.biclique([2], numbers(10, shared_count) + [4]))
+}
+
+test "some shared neighbors are factored out only if that's smaller" {
+  expect "{two_stars(2).simplified()}" == "{two_stars(2)}"
+  expect two_stars(3).simplified().size() == two_stars(3).size() - 1
+  expect two_stars(50).simplified().size() == 52 + 2 + 2
+  expect two_stars(50).reversed().simplified().size() == 52 + 2 + 2
+}
+
+test "a biclique that lacks its diagonal takes about n log n entries" {
+  graph =
+    Graph.biclique(numbers(0, 64), numbers(64, 64)).filter_edges((from, to) => to != from + 64)
+  expect graph.size() == 64 * 64
+  expect graph.simplified().size() <= 2 * 64 * 7
+}
+
 fn check_simplified(graph: Graph<Int>, limit: Int) {
   simpler = graph.simplified()
   expect observe(simpler, limit) == observe(graph, limit)
