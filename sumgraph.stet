@@ -10,6 +10,7 @@ part src/all_edges, src/comparing, src/simplifying, proofs/substitution
 
 import cost
 import ./src/factoring
+import ./src/merging
 import ./src/postfix {
   Operator, Token, Tree, concatenate, operands_after, pop_operand, pop_operands,
 }

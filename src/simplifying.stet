@@ -23,7 +23,7 @@ pub fn Graph.simplified(self) -> Graph<V> {
   best
 }
 
-type Rule = factor_whole | factor_parts
+type Rule = factor_whole | trim_repeats | nest | factor_parts
 
 fn Graph.try_rule(edit self, rule: Rule) {
   @accept_if_smaller(@rewritten(rule))
@@ -42,6 +42,8 @@ fn Graph.rewritten(self, rule: Rule) -> Graph<V> {
   root = store.add_graph(self, edit vertices) else return self
   store.to_graph(root, vertices, (edit terms, products) => match rule {
     :factor_whole => factoring.factor_whole(edit terms, products)
+    :trim_repeats => merging.trim_repeats(edit terms, products)
+    :nest => merging.nest(edit terms, products)
     :factor_parts => factoring.factor_parts(edit terms, products)
   })
 }

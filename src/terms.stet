@@ -23,6 +23,20 @@ pub fn Terms.summands(self, id: Id) -> List<Id> {
   if @get(id) is :sum(summands) { summands } else { [id] }
 }
 
+// The ids of the vertices that a product mentions, with repeats.
+pub fn Terms.vertices_in(self, product: Product) -> List<Id> {
+  var vertices = List<Id>(), pending: List<Id> = [product.right, product.left]
+  while pending.pop() is some(id) {
+    match @get(id) {
+      :vertex(_) => vertices.push(id)
+      :sum(summands) => pending.extend(summands)
+      :product(inner) => pending.extend([inner.right, inner.left])
+    }
+  }
+
+  vertices
+}
+
 pub fn Terms.product(edit self, product: Product) -> Id {
   @sizes.position_or_insert(:product(product), @size(product.left) + @size(product.right))
 }

@@ -24,6 +24,23 @@ test "a biclique that's listed in any order becomes one product" {
   expect Graph.of_edges(edges).simplified().size() == 50
 }
 
+test "so does a clique" {
+  var edges = Graph.clique(numbers(0, 30)).edges(), rng = random.new(1)
+  rng.shuffle(edit edges)
+  expect "{Graph.of_edges(edges).simplified()}" == "{Graph.clique(numbers(0, 30))}"
+}
+
+test "layers that each precede all the later ones become a product of sums" {
+  layers = Graph.biclique([1, 2], [3, 4, 5]).connect(Graph.of_vertices([6, 7]))
+  expect Graph.of_edges(layers.edges()).simplified().size() == 7
+}
+
+test "an edge that a larger product already has is dropped" {
+  biclique = Graph.biclique([1, 2, 3], [4, 5, 6])
+  expect "{biclique.overlay(Graph.edge(2, 5)).simplified()}" == "{biclique}"
+  expect "{biclique.overlay(Graph.biclique([2], [5, 7])).simplified()}" == "2 * 7 + {biclique}"
+}
+
 fn two_stars(shared_count: Size) -> Graph<Int> {
   Graph.biclique([1], numbers(10, shared_count) + [3])
     .overlay(Graph.biclique([2], numbers(10, shared_count) + [4]))
