@@ -24,32 +24,48 @@ data Group { from: Size, to: Size, depth: Size }
 // Finding the best groups is NP-hard. This sorts each row's summands with the commonest first,
 // sorts the rows, and considers each run of rows that begin alike.
 pub fn factor_parts(edit terms: Terms, products: [Product]) -> List<Id> {
+  // A dense, irregular graph takes hundreds of rounds that each save a little, and those are much
+  // cheaper here than as passes over the whole expression. After saving a sixteenth, it gives the
+  // other rules a turn, since going on in one direction would spoil some of what they'd find.
+  enough = total_size(terms, products) * 15 / 16
+  var current = copy products
+  while total_size(terms, current) > enough {
+    current = factor_groups(edit terms, current) else break
+  }
+
+  current.map(product => terms.product(product))
+}
+
+fn total_size(terms: Terms, products: [Product]) -> Int {
+  products.sum(product => terms.size_of(product))
+}
+
+// Returns none if no group would make the expression smaller.
+fn factor_groups(edit terms: Terms, products: [Product]) -> List<Product>? {
   rows = sorted_rows(terms, products)
-  var is_used = List.filled(rows.size, false), summands = List<Id>()
+  var is_used = List.filled(rows.size, false), factored = List<Product>()
   for group in groups_that_save(terms, rows) {
     if is_used[group.from..group.to].has(true) { continue }
     is_used[group.from..group.to].fill(true)
 
     members = rows[group.from..group.to]
     common = Set.of(members[0].shared[..group.depth])
-    summands.push(terms.product(Product {
-      left: terms.sum(common.keys()),
-      right: terms.sum(members.map(row => row.product.right)),
-    }))
-
+    rights = members.map(row => row.product.right)
+    factored.push(Product { left: terms.sum(common.keys()), right: terms.sum(rights) })
     for row in members {
       rest = terms.summands(row.product.left).filter(id => not common.has(id))
       if not rest.is_empty() {
-        summands.push(terms.product(Product { left: terms.sum(rest), right: row.product.right }))
+        factored.push(Product { ..row.product, left: terms.sum(rest) })
       }
     }
   }
 
+  if factored.is_empty() { return none }
   for at, row in rows {
-    if not is_used[at] { summands.push(terms.product(row.product)) }
+    if not is_used[at] { factored.push(row.product) }
   }
 
-  summands
+  factored
 }
 
 fn sorted_rows(terms: Terms, products: [Product]) -> List<Row> {

@@ -30,7 +30,7 @@ pub fn trim_repeats(edit terms: Terms, products: [Product]) -> List<Id> {
 // `a * (b + c) + b * c` becomes `a * b * c`. If all of a product's vertices are among another's
 // targets, it can stand there in their place.
 pub fn nest(edit terms: Terms, products: [Product]) -> List<Id> {
-  sorted = products.sorted_by(product => terms.size(product.left) + terms.size(product.right))
+  sorted = products.sorted_by(product => terms.size_of(product))
   targets = Operands.new(terms, sorted.map(product => product.right))
 
   // For each product, those that move into it, and the vertices whose place they take.

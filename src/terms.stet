@@ -18,6 +18,8 @@ pub fn Terms.get(self, id: Id) -> read Term { @sizes.key_at(id) }
 // How many times the term mentions a vertex, when it's written out.
 pub fn Terms.size(self, id: Id) -> Int { @sizes.value_at(id) }
 
+pub fn Terms.size_of(self, product: Product) -> Int { @size(product.left) + @size(product.right) }
+
 // A term that isn't a sum is its own only summand.
 pub fn Terms.summands(self, id: Id) -> List<Id> {
   if @get(id) is :sum(summands) { summands } else { [id] }
@@ -38,7 +40,7 @@ pub fn Terms.vertices_in(self, product: Product) -> List<Id> {
 }
 
 pub fn Terms.product(edit self, product: Product) -> Id {
-  @sizes.position_or_insert(:product(product), @size(product.left) + @size(product.right))
+  @sizes.position_or_insert(:product(product), @size_of(product))
 }
 
 pub fn Terms.sum(edit self, parts: [Id]) -> Id {
