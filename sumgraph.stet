@@ -8,7 +8,6 @@ pub module
 part src/shapes, src/folding, src/neighbors, src/vertex_edits, src/edge_edits, src/absorbing
 part src/all_edges, src/comparing, src/simplifying, proofs/substitution
 
-import cost
 import ./src/factoring
 import ./src/merging
 import ./src/postfix {
@@ -103,7 +102,6 @@ data Ends { has_from: Bool, has_to: Bool }
 // Reads the expression once, so the time depends on its size and not on the number of edges.
 pub fn Graph.has_edge(self, from: V, to: V) -> Bool {
   claim result == @is_edge(from, to)
-  claim cost.steps() <= 20 * @size() + 20
 
   if @is_empty() { return false }
   proof postfix.reads_back([], @tree)

@@ -22,6 +22,7 @@ proof fn substituted_vertices<V: Equal, W: Key + Copy + Owned>(
   claim substituted(tree, graph_for).is_vertex(x)
     == any a: V { tree.is_vertex(a) and graph_for(a).is_vertex(x) }
 
+  if tree is :vertex(vertex) { prove tree.is_vertex(vertex) }
   if tree is :join(_, left, right) {
     substituted_vertices(left, graph_for, x)
     substituted_vertices(right, graph_for, x)

@@ -1,0 +1,38 @@
+// A release plan, in which an edge says that one task precedes another.
+import sumgraph { Graph }
+
+fn tasks(kind: Str, count: Size) -> Graph<Text> {
+  Graph.of_vertices(List.filled_by(count, i => "{kind} {i + 1}"))
+}
+
+fn main() {
+  // Every build precedes every check, and they all precede shipping.
+  plan = tasks("build", 1000).connect(tasks("check", 1000)).connect(Graph<Text>.vertex("ship"))
+  Console.print("{plan.edge_count()} edges, written with {plan.size()} entries")
+  Console.print("build 7 precedes check 9: {plan.has_edge("build 7", "check 9")}")
+
+  // Edits are made in the expression, and return a new graph.
+  relaxed = plan.remove_edge("build 7", "check 9")
+  Console.print("without that edge: {relaxed.edge_count()} edges, {relaxed.size()} entries")
+
+  outline = plan
+    .merge_vertices(task => task.starts_with("build"), into: "build")
+    .merge_vertices(task => task.starts_with("check"), into: "check")
+    .simplified()
+
+  Console.print("in outline: {outline}")
+  Console.print(
+    "with shipping in two steps: {outline.replace_vertex("ship", Graph<Text>.edge("sign", "upload"))}"
+  )
+
+  // The simplifier finds the structure in a plain list of edges.
+  listed = Graph<Text>.of_edges([
+    ("wash", "cook"),
+    ("chop", "cook"),
+    ("wash", "eat"),
+    ("chop", "eat"),
+    ("cook", "eat"),
+  ])
+  Console.print("{listed}\n  is {listed.simplified()}")
+  Console.print("they're equal: {listed == listed.simplified()}")
+}
