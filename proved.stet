@@ -52,3 +52,25 @@ pub fn test_edge_of_texts(graph: Graph<Text>, from: Text, to: Text) -> Bool {
 
   graph.has_edge(from, to)
 }
+
+// A function that takes a closure is proved for the closures that it's given. These look their
+// answers up in a table, so between them they stand for any closure on a graph's vertices.
+pub fn substitute_by_table(graph: Graph<Int>, parts: Map<Int, Graph<Int>>) -> Graph<Int> {
+  graph.substitute(vertex => if parts.get(vertex) is some(part) {
+    copy part
+  } else {
+    Graph<Int>.empty()
+  })
+}
+
+pub fn map_by_table(graph: Graph<Int>, names: Map<Int, Int>) -> Graph<Int> {
+  graph.map(vertex => names.get(vertex) else vertex)
+}
+
+pub fn filter_by_table(graph: Graph<Int>, kept: Set<Int>) -> Graph<Int> {
+  graph.filter_vertices(vertex => kept.has(vertex))
+}
+
+pub fn merge_by_table(graph: Graph<Int>, merged: Set<Int>, into: Int) -> Graph<Int> {
+  graph.merge_vertices(vertex => merged.has(vertex), into)
+}

@@ -35,12 +35,7 @@ proof fn substituted_edges<V: Equal, W: Key + Copy + Owned>(
   x: W,
   y: W,
 ) {
-  claim substituted(tree, graph_for).is_edge(x, y)
-    == ((any a: V { tree.is_vertex(a) and graph_for(a).is_edge(x, y) }) or any a: V {
-      any b: V {
-        tree.is_edge(a, b) and graph_for(a).is_vertex(x) and graph_for(b).is_vertex(y)
-      }
-    })
+  claim substituted(tree, graph_for).is_edge(x, y) == is_substituted_edge(tree, graph_for, x, y)
 
   if tree is :join(_, left, right) {
     substituted_edges(left, graph_for, x, y)

@@ -19,12 +19,7 @@ pub fn Graph.substitute<V, W: Key + Copy + Owned>(
 
   claim every x: W {
     every y: W {
-      result.is_edge(x, y)
-        == ((any a: V { @is_vertex(a) and graph_for(a).is_edge(x, y) }) or any a: V {
-          any b: V {
-            @is_edge(a, b) and graph_for(a).is_vertex(x) and graph_for(b).is_vertex(y)
-          }
-        })
+      result.is_edge(x, y) == is_substituted_edge(@tree, graph_for, x, y)
     }
   } by {
     substituted_edges(@tree, graph_for, x, y)
@@ -50,6 +45,22 @@ pub fn Graph.substitute<V, W: Key + Copy + Owned>(
   }
 
   pop_operand(edit stack)
+}
+
+spec fn is_substituted_edge<V: Equal, W: Key + Copy + Owned>(
+  tree: Tree<V>,
+  graph_for: pure fn(V) -> Graph<W>,
+  x: W,
+  y: W,
+) -> Bool {
+  is_inside_one = any a: V { tree.is_vertex(a) and graph_for(a).is_edge(x, y) }
+  is_between_two = any a: V {
+    any b: V {
+      tree.is_edge(a, b) and graph_for(a).is_vertex(x) and graph_for(b).is_vertex(y)
+    }
+  }
+
+  is_inside_one or is_between_two
 }
 
 // Renames each vertex. Those that get the same name are merged.
