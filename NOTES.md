@@ -13,3 +13,14 @@
 4. An edit changes the vertices and edges that I asked it to, and no others.
 5. Simplifying never changes my graph, and only changes its expression to make it smaller.
 6. However deeply my expression is nested, it doesn't overflow the stack.
+
+## Other rules
+- An edit that names an edge or a vertex that isn't there leaves the graph as it is, and such a vertex has no neighbors.
+- Removing or filtering edges keeps all the vertices.
+- Merging vertices turns an edge between them into a loop.
+- Contracting an edge removes it and keeps the name of its source. An edge in the other direction becomes a loop.
+- Replacing an edge with the empty graph just removes it.
+- A clique's edges go one way, from earlier vertices in its list to later ones.
+- `vertices` is in the order of first mention. Edges and neighbors are in no particular order.
+- The closures that edits take have to be pure, and may be asked about the same vertex or edge more than once.
+- The empty graph prints as `()`, and vanishes as an operand. Vertices print with no quoting, so the text isn't meant to be parsed.
