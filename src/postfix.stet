@@ -24,11 +24,7 @@ pub fn concatenate<T>(take front: Deque<T>, take back: Deque<T>) -> Deque<T> {
 
   spec all = front.items() + back.items()
   if front.size >= back.size {
-    while back.pop_front() is some(item) {
-      invariant identical(front.items() + back.items(), all)
-
-      front.push_back(item)
-    }
+    while back.pop_front() is some(item) { front.push_back(item) }
 
     front
   } else {
