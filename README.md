@@ -56,10 +56,9 @@ The proofs are for graphs of Int, and for graphs of Text as far as the demo uses
 - `overlay`, `connect` and the calls that make a graph give exactly the vertices and edges that they should.
 - Connecting distributes over overlaying on both sides, in that both ways of writing it have the same vertices and edges. So do the algebra's other laws, in proved.stet.
 - `has_edge`, `has_vertex`, `vertices`, `successors` and `predecessors` give the right answers.
-- An edge test never expands the graph: its steps are at most proportional to the size.
 - `substitute`, `map`, `merge_vertices`, `filter_vertices`, `remove_vertex`, `reversed`, `remove_edge` and `reverse_edge` make the change that was asked for, and no other.
 - `simplified` returns a smaller expression, or the very one that it was given.
 
 **Checked on every call:** `simplified` compares its result with the original by `==`, and would panic if they differed.
 
-**Only tested,** against a model that lists every edge: `==`, `is_subgraph_of`, `edge_count`, `each_edge`, `edges`, `filter_edges`, `replace_vertex`, `replace_edge`, `contract_edge`, `fold`, and that `simplified` keeps the graph. Examples test printing and what `simplified` finds. test/scale.stet runs graphs with ten billion edges, and expressions nested 200,000 deep.
+**Only tested,** against a model that lists every edge: `==`, `is_subgraph_of`, `edge_count`, `each_edge`, `edges`, `filter_edges`, `replace_vertex`, `replace_edge`, `contract_edge`, `fold`, and that `simplified` keeps the graph. Examples test printing and what `simplified` finds. That an edge test never expands the graph is tested too: test/scale.stet makes a thousand of them on a graph with ten billion edges, which couldn't finish otherwise. It also runs expressions nested 200,000 deep.

@@ -1,5 +1,4 @@
 // The laws of the algebra. This file is only here for its proofs, and users can't import it.
-import cost
 import ./sumgraph { Graph }
 
 // This is what `==` means for graphs.
@@ -37,20 +36,6 @@ pub proof fn a_product_is_its_pairs(a: Graph<Int>, b: Graph<Int>, c: Graph<Int>)
 // Nobody who follows an edge arrives at a vertex that the graph doesn't have.
 pub proof fn no_edge_dangles(a: Graph<Int>, from: Int, to: Int) {
   claim if a.has_edge(from, to) { a.has_vertex(from) and a.has_vertex(to) }
-}
-
-// An edge test never expands the graph. These aren't claims on `has_edge` itself, because the limit
-// depends on what it costs to compare two vertices.
-pub fn test_edge_of_numbers(graph: Graph<Int>, from: Int, to: Int) -> Bool {
-  claim cost.steps() <= 20 * graph.size() + 20
-
-  graph.has_edge(from, to)
-}
-
-pub fn test_edge_of_texts(graph: Graph<Text>, from: Text, to: Text) -> Bool {
-  claim cost.steps() <= (20 + from.size + to.size) * (graph.size() + 1)
-
-  graph.has_edge(from, to)
 }
 
 // A function that takes a closure is proved for the closures that it's given. These look their

@@ -10,7 +10,10 @@ fn check(what: Str, holds: Bool) {
 fn ten_billion_edges() {
   n = 100_000
   graph = Graph.biclique(numbers(0, n), numbers(n, n))
-  check("has_edge", graph.has_edge(n - 1, n) and not graph.has_edge(n, 0))
+  for v in 0..n by 200 {
+    check("has_edge", graph.has_edge(v, n + v) and not graph.has_edge(n + v, v))
+  }
+
   check("edge_count", graph.edge_count() == n * n)
   check("neighbors", graph.successors(0).size == n and graph.predecessors(n).size == n)
 
