@@ -45,6 +45,7 @@ pub fn Graph.reversed(self) -> Graph<V> {
 // Removes an edge, and keeps its ends. It takes `from` out of the expression and writes that
 // vertex's other edges separately, so the size grows by at most their number and one more.
 pub fn Graph.remove_edge(self, from: V, to: V) -> Graph<V> {
+  claim if not @is_edge(from, to) { identical(result, self) }
   claim every x: V { result.is_vertex(x) == @is_vertex(x) }
   claim every x: V {
     every y: V {
@@ -66,6 +67,7 @@ pub fn Graph.remove_edge(self, from: V, to: V) -> Graph<V> {
 
 // Turns one edge around.
 pub fn Graph.reverse_edge(self, from: V, to: V) -> Graph<V> {
+  claim if not @is_edge(from, to) { identical(result, self) }
   claim every x: V { result.is_vertex(x) == @is_vertex(x) }
   claim every x: V {
     every y: V {
@@ -82,6 +84,23 @@ pub fn Graph.reverse_edge(self, from: V, to: V) -> Graph<V> {
 // Puts a graph in place of an edge, with an edge from `from` to each of its vertices, and from each
 // of those to `to`.
 pub fn Graph.replace_edge(self, from: V, to: V, between: Graph<V>) -> Graph<V> {
+  claim if not @is_edge(from, to) { identical(result, self) }
+  claim every x: V {
+    result.is_vertex(x) == (@is_vertex(x) or (@is_edge(from, to) and between.is_vertex(x)))
+  }
+
+  claim if @is_edge(from, to) {
+    every x: V {
+      every y: V {
+        result.is_edge(x, y)
+          == ((@is_edge(x, y) and (x != from or y != to))
+            or between.is_edge(x, y)
+            or (x == from and between.is_vertex(y))
+            or (between.is_vertex(x) and y == to))
+      }
+    }
+  }
+
   if not @has_edge(from, to) { return self }
   @remove_edge(from, to)
     .overlay(Graph<V>.vertex(from).connect(between))
@@ -90,6 +109,28 @@ pub fn Graph.replace_edge(self, from: V, to: V, between: Graph<V>) -> Graph<V> {
 
 // Removes an edge, and merges `to` into `from`. An edge in the other direction becomes a loop.
 pub fn Graph.contract_edge(self, from: V, to: V) -> Graph<V> {
+  claim if not @is_edge(from, to) { identical(result, self) }
+  claim if @is_edge(from, to) {
+    every x: V {
+      result.is_vertex(x) == (x == from or (@is_vertex(x) and x != to))
+    }
+  }
+
+  claim if @is_edge(from, to) {
+    every x: V {
+      every y: V {
+        result.is_edge(x, y) == any a: V {
+          any b: V {
+            @is_edge(a, b)
+              and (a != from or b != to)
+              and x == (if a == to { from } else { a })
+              and y == (if b == to { from } else { b })
+          }
+        }
+      }
+    }
+  }
+
   if not @has_edge(from, to) { return self }
   @remove_edge(from, to).merge_vertices(vertex => vertex == to, into: from)
 }

@@ -106,6 +106,22 @@ pub fn Graph.remove_vertex(self, vertex: V) -> Graph<V> {
 
 // Puts a graph in place of one vertex. Each vertex of that graph gets the old one's edges.
 pub fn Graph.replace_vertex(self, vertex: V, replacement: Graph<V>) -> Graph<V> {
+  claim every x: V {
+    result.is_vertex(x)
+      == ((@is_vertex(x) and x != vertex) or (@is_vertex(vertex) and replacement.is_vertex(x)))
+  }
+
+  claim every x: V {
+    every y: V {
+      result.is_edge(x, y)
+        == ((@is_edge(x, y) and x != vertex and y != vertex)
+          or (@is_vertex(vertex) and replacement.is_edge(x, y))
+          or (@is_edge(x, vertex) and x != vertex and replacement.is_vertex(y))
+          or (@is_edge(vertex, y) and y != vertex and replacement.is_vertex(x))
+          or (@is_edge(vertex, vertex) and replacement.is_vertex(x) and replacement.is_vertex(y)))
+    }
+  }
+
   @substitute(each => if each == vertex { copy replacement } else { Graph<V>.vertex(each) })
 }
 
