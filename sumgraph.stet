@@ -24,6 +24,9 @@ pub type Graph<V: Key + Copy + Owned> { tokens: Deque<Token<V>>, tree: ProofOnly
 pub spec fn Graph.is_vertex(self, x: V) -> Bool { @tree.is_vertex(x) }
 pub spec fn Graph.is_edge(self, x: V, y: V) -> Bool { @tree.is_edge(x, y) }
 
+// How many times the expression mentions this vertex.
+pub spec fn Graph.mentions_of(self, x: V) -> Int { @tree.mentions_of(x) }
+
 pub fn Graph.empty() -> Graph<V> {
   claim result.size() == 0
   claim every x: V { not result.is_vertex(x) }
@@ -85,7 +88,11 @@ fn Graph.join(take self, operator: Operator, take other: Graph<V>) -> Graph<V> {
 }
 
 // How many times the expression mentions a vertex. Equal graphs can have different sizes.
-pub fn Graph.size(self) -> Size { (@tokens.size + 1) / 2 }
+pub fn Graph.size(self) -> Size {
+  claim result == @tree.size()
+
+  (@tokens.size + 1) / 2
+}
 
 pub fn Graph.is_empty(self) -> Bool { @tokens.is_empty() }
 

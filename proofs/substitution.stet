@@ -44,3 +44,47 @@ proof fn substituted_edges<V: Equal, W: Key + Copy + Owned>(
     substituted_vertices(right, graph_for, y)
   }
 }
+
+// The prover applies these two by itself, to each edit that's made by substituting.
+proof fn size_after_small_parts<V: Equal, W: Key + Copy + Owned>(
+  tree: Tree<V>,
+  graph_for: pure fn(V) -> Graph<W>,
+) {
+  about substituted_size(tree, graph_for)
+
+  claim if every a: V { not tree.is_vertex(a) or graph_for(a).tree.size() == 1 } {
+    substituted_size(tree, graph_for) == tree.size()
+  }
+
+  claim if every a: V { graph_for(a).tree.size() <= 1 } {
+    substituted_size(tree, graph_for) <= tree.size()
+  }
+
+  if tree is :vertex(vertex) { prove tree.is_vertex(vertex) }
+  if tree is :join(_, left, right) {
+    size_after_small_parts(left, graph_for)
+    size_after_small_parts(right, graph_for)
+  }
+}
+
+proof fn size_after_replacing<V: Equal, W: Key + Copy + Owned>(
+  tree: Tree<V>,
+  graph_for: pure fn(V) -> Graph<W>,
+  x: V,
+) {
+  about substituted_size(tree, graph_for), tree.mentions_of(x)
+
+  claim if every a: V { a == x or graph_for(a).tree.size() == 1 } {
+    substituted_size(tree, graph_for)
+      == tree.size() + tree.mentions_of(x) * (graph_for(x).tree.size() - 1)
+  }
+
+  claim if graph_for(x).tree.size() == 0 and every a: V { graph_for(a).size() <= 1 } {
+    substituted_size(tree, graph_for) <= tree.size() - tree.mentions_of(x)
+  }
+
+  if tree is :join(_, left, right) {
+    size_after_replacing(left, graph_for, x)
+    size_after_replacing(right, graph_for, x)
+  }
+}

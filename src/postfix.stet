@@ -59,6 +59,27 @@ pub spec fn Tree.is_edge<V: Equal>(self, x: V, y: V) -> Bool {
     or (operator == :connect and left.is_vertex(x) and right.is_vertex(y))
 }
 
+pub spec fn Tree.size(self) -> Int {
+  claim result >= 0
+
+  match self {
+    :empty => 0
+    :vertex(_) => 1
+    :join(_, left, right) => left.size() + right.size()
+  }
+}
+
+pub spec fn Tree.mentions_of<V: Equal>(self, x: V) -> Int {
+  claim 0 <= result <= @size()
+  claim (result > 0) == @is_vertex(x)
+
+  match self {
+    :empty => 0
+    :vertex(vertex) => Int(vertex == x)
+    :join(_, left, right) => left.mentions_of(x) + right.mentions_of(x)
+  }
+}
+
 pub spec fn Tree.joined(self, operator: Operator, other: Tree<V>) -> Tree<V> {
   if self is :empty { return other }
   if other is :empty { return self }
@@ -75,7 +96,7 @@ pub spec fn Tree.has_no_gaps(self) -> Bool {
 }
 
 pub spec fn Tree.tokens(self) -> [Token<V>] {
-  claim if @has_no_gaps() { result.size % 2 == 1 }
+  claim if @has_no_gaps() { result.size == 2 * @size() - 1 }
 
   match self {
     :empty => []

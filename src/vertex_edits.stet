@@ -11,6 +11,7 @@ pub fn Graph.substitute<V, W: Key + Copy + Owned>(
   self,
   graph_for: pure fn(V) -> Graph<W>,
 ) -> Graph<W> {
+  claim result.size() == substituted_size(@tree, graph_for)
   claim every x: W {
     result.is_vertex(x) == any a: V { @is_vertex(a) and graph_for(a).is_vertex(x) }
   } by {
@@ -47,6 +48,20 @@ pub fn Graph.substitute<V, W: Key + Copy + Owned>(
   pop_operand(edit stack)
 }
 
+// Each mention of a vertex takes the size of that vertex's graph.
+spec fn substituted_size<V: Equal, W: Key + Copy + Owned>(
+  tree: Tree<V>,
+  graph_for: pure fn(V) -> Graph<W>,
+) -> Int {
+  claim result == substituted(tree, graph_for).size()
+
+  match tree {
+    :empty => 0
+    :vertex(vertex) => graph_for(vertex).tree.size()
+    :join(_, left, right) => substituted_size(left, graph_for) + substituted_size(right, graph_for)
+  }
+}
+
 spec fn is_substituted_edge<V: Equal, W: Key + Copy + Owned>(
   tree: Tree<V>,
   graph_for: pure fn(V) -> Graph<W>,
@@ -65,6 +80,7 @@ spec fn is_substituted_edge<V: Equal, W: Key + Copy + Owned>(
 
 // Renames each vertex. Those that get the same name are merged.
 pub fn Graph.map<V, W: Key + Copy + Owned>(self, rename: pure fn(V) -> W) -> Graph<W> {
+  claim result.size() == @size()
   claim every x: W {
     result.is_vertex(x) == any a: V { @is_vertex(a) and rename(a) == x }
   }
@@ -82,6 +98,8 @@ pub fn Graph.map<V, W: Key + Copy + Owned>(self, rename: pure fn(V) -> W) -> Gra
 
 // Keeps the vertices that pass the test, and the edges between them.
 pub fn Graph.filter_vertices(self, keep: pure fn(V) -> Bool) -> Graph<V> {
+  claim result.size() <= @size()
+  claim every x: V { keep(x) or result.size() <= @size() - @mentions_of(x) }
   claim every x: V { result.is_vertex(x) == (@is_vertex(x) and keep(x)) }
   claim every x: V {
     every y: V {
@@ -94,6 +112,7 @@ pub fn Graph.filter_vertices(self, keep: pure fn(V) -> Bool) -> Graph<V> {
 
 // Removes a vertex, and every edge to or from it.
 pub fn Graph.remove_vertex(self, vertex: V) -> Graph<V> {
+  claim result.size() <= @size() - @mentions_of(vertex)
   claim every x: V { result.is_vertex(x) == (@is_vertex(x) and x != vertex) }
   claim every x: V {
     every y: V {
@@ -106,6 +125,7 @@ pub fn Graph.remove_vertex(self, vertex: V) -> Graph<V> {
 
 // Puts a graph in place of one vertex. Each vertex of that graph gets the old one's edges.
 pub fn Graph.replace_vertex(self, vertex: V, replacement: Graph<V>) -> Graph<V> {
+  claim result.size() == @size() + @mentions_of(vertex) * (replacement.size() - 1)
   claim every x: V {
     result.is_vertex(x)
       == ((@is_vertex(x) and x != vertex) or (@is_vertex(vertex) and replacement.is_vertex(x)))
@@ -128,6 +148,7 @@ pub fn Graph.replace_vertex(self, vertex: V, replacement: Graph<V>) -> Graph<V> 
 // Merges the vertices that pass the test into one, which may be new or already in the graph. It
 // gets all of their edges, so an edge between two of them becomes a loop.
 pub fn Graph.merge_vertices(self, should_merge: pure fn(V) -> Bool, into: V) -> Graph<V> {
+  claim result.size() == @size()
   claim every x: V {
     result.is_vertex(x) == any a: V {
       @is_vertex(a) and x == if should_merge(a) { into } else { a }
