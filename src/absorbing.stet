@@ -8,6 +8,7 @@ part of sumgraph
 data OpenSum<V: Key + Copy + Owned> { graph: Graph<V>, mentioned: Set<V>, alone: Deque<V> }
 
 fn Graph.absorb_vertices(self) -> Graph<V> {
+  claim result.size() <= @size()
   claim every x: V { result.is_vertex(x) == @is_vertex(x) }
   claim every x: V {
     every y: V { result.is_edge(x, y) == @is_edge(x, y) }
@@ -22,6 +23,7 @@ fn Graph.absorb_vertices(self) -> Graph<V> {
 
     invariant stack.size == trees.size
     invariant every i, tree in trees { stack[i].describes(tree) }
+    invariant every i, tree in trees { stack[i].size() <= tree.size() }
 
     match token {
       :vertex(vertex) =>
@@ -53,7 +55,7 @@ fn OpenSum.join(take self, operator: Operator, take right: OpenSum<V>) -> OpenSu
 
 // Adds the lone vertices that the graph doesn't already have.
 fn OpenSum.close(take self) -> OpenSum<V> {
-  claim result.alone.is_empty()
+  claim result.alone.is_empty() and result.size() <= @size()
   claim if @is_consistent() { result.is_consistent() }
   claim if @is_consistent() {
     every x: V { result.graph.is_vertex(x) == @is_vertex(x) }
@@ -70,6 +72,8 @@ fn OpenSum.close(take self) -> OpenSum<V> {
 
   OpenSum { graph, mentioned, alone: Deque() }
 }
+
+spec fn OpenSum.size(self) -> Int { @graph.size() + @alone.size }
 
 spec fn OpenSum.is_vertex(self, x: V) -> Bool { @graph.is_vertex(x) or @alone.items().has(x) }
 

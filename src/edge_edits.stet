@@ -2,8 +2,17 @@
 
 part of sumgraph
 
+// How many edges a vertex has, counting a loop twice. It's what an edit to one of those can add to
+// the size, so however dense the graph is, the edit can't write out all of its edges.
+pub spec fn Graph.degree(self, x: V) -> Int {
+  claim result <= 2 * @size()
+
+  @predecessors(x).size + @successors(x).size
+}
+
 // Turns every edge around.
 pub fn Graph.reversed(self) -> Graph<V> {
+  claim result.size() == @size()
   claim every x: V { result.is_vertex(x) == @is_vertex(x) }
   claim every x: V {
     every y: V { result.is_edge(x, y) == @is_edge(y, x) }
@@ -17,6 +26,7 @@ pub fn Graph.reversed(self) -> Graph<V> {
     spec trees = operands_after(@tokens.items()[..at])
 
     invariant stack.size == trees.size
+    invariant every i, tree in trees { stack[i].size() == tree.size() }
     invariant every i, tree in trees {
       every x: V { stack[i].is_vertex(x) == tree.is_vertex(x) }
     }
@@ -45,6 +55,7 @@ pub fn Graph.reversed(self) -> Graph<V> {
 // Removes an edge, and keeps its ends. It takes `from` out of the expression and writes that
 // vertex's other edges separately, so the size grows by at most their number and one more.
 pub fn Graph.remove_edge(self, from: V, to: V) -> Graph<V> {
+  claim result.size() <= @size() + @degree(from)
   claim if not @is_edge(from, to) { identical(result, self) }
   claim every x: V { result.is_vertex(x) == @is_vertex(x) }
   claim every x: V {
@@ -67,6 +78,7 @@ pub fn Graph.remove_edge(self, from: V, to: V) -> Graph<V> {
 
 // Turns one edge around.
 pub fn Graph.reverse_edge(self, from: V, to: V) -> Graph<V> {
+  claim result.size() <= @size() + @degree(from) + 2
   claim if not @is_edge(from, to) { identical(result, self) }
   claim every x: V { result.is_vertex(x) == @is_vertex(x) }
   claim every x: V {
@@ -84,6 +96,7 @@ pub fn Graph.reverse_edge(self, from: V, to: V) -> Graph<V> {
 // Puts a graph in place of an edge, with an edge from `from` to each of its vertices, and from each
 // of those to `to`.
 pub fn Graph.replace_edge(self, from: V, to: V, between: Graph<V>) -> Graph<V> {
+  claim result.size() <= @size() + @degree(from) + 2 + 2 * between.size()
   claim if not @is_edge(from, to) { identical(result, self) }
   claim every x: V {
     result.is_vertex(x) == (@is_vertex(x) or (@is_edge(from, to) and between.is_vertex(x)))
@@ -109,6 +122,7 @@ pub fn Graph.replace_edge(self, from: V, to: V, between: Graph<V>) -> Graph<V> {
 
 // Removes an edge, and merges `to` into `from`. An edge in the other direction becomes a loop.
 pub fn Graph.contract_edge(self, from: V, to: V) -> Graph<V> {
+  claim result.size() <= @size() + @degree(from)
   claim if not @is_edge(from, to) { identical(result, self) }
   claim if @is_edge(from, to) {
     every x: V {

@@ -20,6 +20,7 @@ pub fn Graph.vertices(self) -> Set<V> {
 
 // The vertices that this one has an edge to. There are none if it isn't in the graph.
 pub fn Graph.successors(self, vertex: V) -> Set<V> {
+  claim result.size <= @size()
   claim every x: V { result.has(x) == @is_edge(vertex, x) }
 
   @neighbors(vertex, :outgoing)
@@ -27,6 +28,7 @@ pub fn Graph.successors(self, vertex: V) -> Set<V> {
 
 // The vertices that have an edge to this one. There are none if it isn't in the graph.
 pub fn Graph.predecessors(self, vertex: V) -> Set<V> {
+  claim result.size <= @size()
   claim every x: V { result.has(x) == @is_edge(x, vertex) }
 
   @neighbors(vertex, :incoming)
@@ -39,6 +41,7 @@ type Direction = outgoing | incoming
 data Split<V> { has_center: Bool, linked: Deque<V>, unlinked: Deque<V> }
 
 fn Graph.neighbors(self, center: V, direction: Direction) -> Set<V> {
+  claim result.size <= @size()
   claim every x: V { result.has(x) == is_linked(@tree, center, direction, x) }
 
   if @is_empty() { return Set() }
@@ -50,6 +53,9 @@ fn Graph.neighbors(self, center: V, direction: Direction) -> Set<V> {
 
     invariant stack.size == trees.size
     invariant every i, tree in trees { stack[i].describes(tree, center, direction) }
+    invariant every i, tree in trees {
+      stack[i].linked.size + stack[i].unlinked.size == tree.size()
+    }
 
     match token {
       :vertex(vertex) => stack.push(Split {

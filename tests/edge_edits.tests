@@ -28,8 +28,12 @@ test "each edit to one edge agrees with the model" (recipe: Recipe, between: Rec
     expect observe(graph.replace_edge(from, to, between.graph()))
       == rest.overlay(start.connect(between.model())).overlay(between.model().connect(end))
 
-    expect graph.remove_edge(from, to).size()
-      <= graph.size() + 1 + rest.edges.count(edge => edge.0 == from or edge.1 == from)
+    limit = graph.size() + 1 + rest.edges.count(edge => edge.0 == from or edge.1 == from)
+    expect graph.remove_edge(from, to).size() <= limit
+    expect graph.contract_edge(from, to).size() <= limit
+    expect graph.reverse_edge(from, to).size() <= limit + 2
+    expect graph.replace_edge(from, to, between.graph()).size()
+      <= limit + 2 + 2 * between.graph().size()
   }
 }
 
@@ -43,9 +47,33 @@ test "editing an edge that isn't there changes nothing" (recipe: Recipe, from: V
 }
 
 test "removing many edges from one vertex doesn't pile up its neighbors" {
-  var graph = Graph.biclique(List.filled_by(100, i => i), List.filled_by(100, i => 100 + i))
+  var graph = hundred_before_hundred()
   for to in 100..150 { graph = graph.remove_edge(0, to) }
   expect graph.size() == 99 + 100 + 1 + 50
+}
+
+fn hundred_before_hundred() -> Graph<Int> {
+  Graph.biclique(List.filled_by(100, i => i), List.filled_by(100, i => 100 + i))
+}
+
+test "an edit to one edge of a dense graph only writes out its source's other edges" {
+  graph = hundred_before_hundred()
+  rest = 99 + 100 + 1 + 99
+  expect graph.remove_edge(0, 100).size() == rest
+  expect graph.contract_edge(0, 100).size() == rest
+  expect graph.reverse_edge(0, 100).size() == rest + 2
+  expect graph.replace_edge(0, 100, Graph.edge(200, 201)).size() == rest + 6
+}
+
+test "turning an edge back and forth doesn't keep growing the expression" {
+  var graph = hundred_before_hundred(), sizes = List<Int>()
+  for _ in 0..20 {
+    graph = graph.reverse_edge(0, 100).reverse_edge(100, 0)
+    sizes.push(graph.size())
+  }
+
+  expect graph == hundred_before_hundred()
+  expect sizes == List.filled(20, 99 + 99 + 100 + 100 + 2)
 }
 
 test "filtering edges agrees with the model" (seed: u32) {
@@ -63,6 +91,5 @@ test "filtering edges keeps a dense graph compact" {
   expect clique.filter_edges((_, _) => false).size() == 100
   expect clique.filter_edges((from, to) => from != 50 and to != 50).size() == 100
 
-  biclique = Graph.biclique(List.filled_by(100, i => i), List.filled_by(100, i => 100 + i))
-  expect biclique.filter_edges((from, to) => from % 2 == to % 2).size() <= 300
+  expect hundred_before_hundred().filter_edges((from, to) => from % 2 == to % 2).size() <= 300
 }
