@@ -109,6 +109,10 @@ data Ends { has_from: Bool, has_to: Bool }
 // Reads the expression once, so the time depends on its size and not on the number of edges.
 pub fn Graph.has_edge(self, from: V, to: V) -> Bool {
   claim result == @is_edge(from, to)
+  claim never panics
+  claim terminates
+  claim never uses Graph.edges
+  claim never uses Graph.each_edge
 
   if @is_empty() { return false }
   proof postfix.reads_back([], @tree)
@@ -124,6 +128,7 @@ pub fn Graph.has_edge(self, from: V, to: V) -> Bool {
 
     invariant is_found == any tree in trees { tree.is_edge(from, to) }
 
+    proof postfix.operands_are_ready([], @tree, at)
     match token {
       :vertex(vertex) => stack.push(Ends { has_from: vertex == from, has_to: vertex == to })
       :join(operator) => {

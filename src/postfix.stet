@@ -129,6 +129,31 @@ pub proof fn reads_back<V>(before: [Token<V>], tree: Tree<V>) {
   }
 }
 
+// Each operator finds its two operands on the stack.
+pub proof fn operands_are_ready<V>(before: [Token<V>], tree: Tree<V>, at: Int) {
+  require tree.has_no_gaps(), 0 <= at < tree.tokens().size
+
+  claim tree.tokens()[at] is :vertex(_) or operands_after(before + tree.tokens()[..at]).size >= 2
+
+  if tree is :join(_, left, right) {
+    middle = left.tokens().size
+    if at < middle {
+      operands_are_ready(before, left, at)
+      prove identical(tree.tokens()[..at], left.tokens()[..at])
+    } else if at < middle + right.tokens().size {
+      operands_are_ready(before + left.tokens(), right, at - middle)
+      prove identical(
+        before + tree.tokens()[..at],
+        before + left.tokens() + right.tokens()[..at - middle],
+      )
+    } else {
+      reads_back(before, left)
+      reads_back(before + left.tokens(), right)
+      prove identical(before + tree.tokens()[..at], before + left.tokens() + right.tokens())
+    }
+  }
+}
+
 pub proof fn mentions_its_vertices<V: Equal>(tree: Tree<V>, x: V) {
   claim tree.is_vertex(x) == any token in tree.tokens() { token is :vertex(each) and each == x }
 }

@@ -1,4 +1,5 @@
 import sumgraph { Graph }
+import tasks
 import ./model { Recipe, Vertex }
 
 test "vertices and neighbors agree with the model" (recipe: Recipe, vertex: Vertex) {
@@ -29,4 +30,16 @@ test "each_edge stops at its closure's first failure" {
   }) fails Found { from: 1, .. }
 
   expect calls == 1
+}
+
+// The limits turn a call that expands the graph into a failure, where it would otherwise only be
+// slow. Listing these edges takes 6 GB, and visiting them takes 400 million steps a call.
+test "an edge test stays within memory and time that follow the size" {
+  n = 20_000
+  sources = List.filled_by(n, i => i)
+  targets = List.filled_by(n, i => n + i)
+  graph = each(Graph.biclique(sources, targets), Graph.clique(sources + targets))
+  limits = tasks.Limits { cpu: :total(2s), memory: 64 << 20 }
+  expect tasks.isolated(limits: limits, () => graph.has_edge(n - 1, 2 * n - 1))
+  expect not tasks.isolated(limits: limits, () => graph.has_edge(2 * n - 1, n - 1))
 }
