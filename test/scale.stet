@@ -1,40 +1,86 @@
 // Runs each call on graphs that are far too dense to list, or far too deep to recurse over.
 import sumgraph { Graph }
+import tasks
 
 fn numbers(from: Int, count: Size) -> List<Int> { List.filled_by(count, i => from + i) }
 
-fn check(what: Str, holds: Bool) {
-  if not holds { panic("wrong: {what}") }
+// Each check has limits of its own, so one that expands a graph is stopped and named. They're at
+// least ten times what a check needs, and far less than ten billion edges would.
+fn check(what: Str, holds: concurrent fn() -> Bool) {
+  limits = tasks.Limits { cpu: :total(30s), memory: 4 << 30 }
+  is_right = tasks.isolated(limits: limits, holds) catch tasks.StopReport(report) {
+    panic("stopped: {what}: {report}")
+  }
+
+  if not is_right { panic("wrong: {what}") }
 }
 
 fn ten_billion_edges() {
   n = 100_000
   graph = Graph.biclique(numbers(0, n), numbers(n, n))
   for v in 0..n by 200 {
-    check("has_edge", graph.has_edge(v, n + v) and not graph.has_edge(n + v, v))
+    check("has_edge", () => graph.has_edge(v, n + v) and not graph.has_edge(n + v, v))
   }
 
-  check("edge_count", graph.edge_count() == n * n)
-  check("neighbors", graph.successors(0).size == n and graph.predecessors(n).size == n)
+  check("edge_count", () => graph.edge_count() == n * n)
+  check("neighbors", () => graph.successors(0).size == n and graph.predecessors(n).size == n)
 
-  halves = graph
+  check("equal when split", () => split(graph, n) == graph)
+  check("simplified", () => split(graph, n).simplified().size() == 2 * n)
+
+  check("remove_edge", () => {
+    fewer = graph.remove_edge(n / 2, n + 7)
+    fewer.size() < 3 * n and fewer.edge_count() == n * n - 1
+  })
+
+  check("one edge apart", () => {
+    fewer = graph.remove_edge(n / 2, n + 7)
+    fewer != graph and fewer.is_subgraph_of(graph)
+  })
+
+  check("reverse_edge", () => {
+    turned = graph.reverse_edge(5, n + 7)
+    turned.size() == 3 * n + 1
+      and turned.edge_count() == n * n
+      and turned.has_edge(n + 7, 5)
+      and not turned.has_edge(5, n + 7)
+  })
+
+  check("replace_edge", () => {
+    longer = graph.replace_edge(5, n + 7, Graph.biclique(numbers(2 * n, n), numbers(3 * n, n)))
+    longer.size() == 7 * n + 1 and longer.edge_count() == 2 * n * n - 1 + 4 * n
+  })
+
+  check("contract_edge", () => {
+    merged = graph.contract_edge(5, n + 7)
+    merged.size() == 3 * n - 1
+      and merged.edge_count() == n * n - 1
+      and merged.predecessors(5).size == n - 1
+  })
+
+  check("replace_vertex", () => {
+    wider = graph.replace_vertex(5, Graph.of_vertices(numbers(2 * n, n)))
+    wider.size() == 3 * n - 1 and wider.edge_count() == (2 * n - 1) * n
+  })
+
+  check("merge_vertices", () => graph.merge_vertices(v => v < n, into: 0).edge_count() == n)
+  check("reversed", () => graph.reversed() == Graph.biclique(numbers(n, n), numbers(0, n)))
+}
+
+// The same biclique, as one product for its even sources and one for its odd ones.
+fn split(graph: Graph<Int>, n: Int) -> Graph<Int> {
+  graph
     .filter_vertices(v => v >= n or v % 2 == 0)
     .overlay(graph.filter_vertices(v => v >= n or v % 2 == 1))
-  check("equal when split", halves == graph)
-  check("simplified", halves.simplified().size() == 2 * n)
-
-  fewer = graph.remove_edge(n / 2, n + 7)
-  check("remove_edge", fewer.size() < 3 * n and fewer.edge_count() == n * n - 1)
-  check("one edge apart", fewer != graph and fewer.is_subgraph_of(graph))
 }
 
 fn cliques_grouped_both_ways() {
   n = 200_000
   var from_the_right = Graph<Int>.empty()
   for v in reverse 0..n { from_the_right = Graph.vertex(v).connect(from_the_right) }
-  check("equal cliques", from_the_right == Graph.clique(numbers(0, n)))
-  check("a clique's edges", from_the_right.edge_count() == n * (n - 1) / 2)
-  check("a path in a clique", Graph.path(numbers(0, n)).is_subgraph_of(from_the_right))
+  check("equal cliques", () => from_the_right == Graph.clique(numbers(0, n)))
+  check("a clique's edges", () => from_the_right.edge_count() == n * (n - 1) / 2)
+  check("a path in a clique", () => Graph.path(numbers(0, n)).is_subgraph_of(from_the_right))
 }
 
 // Sums and products alternate, so no regrouping could make this shallow.
@@ -45,23 +91,48 @@ fn deep_nesting() {
     graph = graph.overlay(Graph.vertex(2 * i)).connect(Graph.vertex(2 * i + 1))
   }
 
-  check("deep has_edge", graph.has_edge(0, 2 * n - 1) and not graph.has_edge(0, 2))
-  check("deep edge_count", graph.edge_count() == n * n)
-  check("deep reversed", graph.reversed().predecessors(0).size == n)
-  check("deep map", graph.map(v => v / 2).has_edge(0, n - 1))
-  check("deep contract_edge", graph.contract_edge(0, 1).vertices().size == 2 * n - 1)
-  check("deep text", "{graph}".ends_with(") * {2 * n - 1}"))
-  check("deep simplified", graph.overlay(graph.remove_vertex(0)).simplified().size() == 2 * n)
+  check("deep has_edge", () => graph.has_edge(0, 2 * n - 1) and not graph.has_edge(0, 2))
+  check("deep edge_count", () => graph.edge_count() == n * n)
+  check("deep reversed", () => graph.reversed().predecessors(0).size == n)
+  check("deep map", () => graph.map(v => v / 2).has_edge(0, n - 1))
+  check("deep contract_edge", () => graph.contract_edge(0, 1).vertices().size == 2 * n - 1)
+  check("deep text", () => "{graph}".ends_with(") * {2 * n - 1}"))
+  check("deep simplified", () => graph.overlay(graph.remove_vertex(0)).simplified().size() == 2 * n)
+
+  check("deep reverse_edge", () => {
+    turned = graph.reverse_edge(0, 1)
+    turned.size() == 3 * n + 1 and turned.reverse_edge(1, 0) == graph
+  })
+
+  check("deep replace_edge", () => {
+    longer = graph.replace_edge(0, 1, Graph.vertex(-1))
+    longer.size() == 3 * n + 3 and longer.edge_count() == n * n + 1
+  })
+
+  check("deep replace_vertex", () => {
+    graph.replace_vertex(0, Graph.edge(-1, -2)).edge_count() == n * n + n + 1
+  })
+}
+
+// A path is as deep as it's long, and has few enough edges for the calls that visit them all.
+fn a_long_path() {
+  n = 200_000
+  path = Graph.path(numbers(0, n))
+  check("deep edges", () => path.edges().size == n - 1)
+  check(
+    "deep filter_edges",
+    () => path.filter_edges((from, _) => from % 2 == 0).edge_count() == n / 2,
+  )
 }
 
 fn a_million_edges_listed() {
   graph = Graph.biclique(numbers(0, 1000), numbers(1000, 1000))
   listed = Graph.of_edges(graph.edges())
-  check("listed", listed.size() == 2_000_000 and listed == graph)
-  check("listed and simplified", listed.simplified().size() == 2000)
+  check("listed", () => listed.size() == 2_000_000 and listed == graph)
+  check("listed and simplified", () => listed.simplified().size() == 2000)
   check(
     "filter_edges",
-    graph.filter_edges((from, to) => from % 2 == to % 2).edge_count() == 500_000,
+    () => graph.filter_edges((from, to) => from % 2 == to % 2).edge_count() == 500_000,
   )
 }
 
@@ -69,5 +140,6 @@ fn main() {
   ten_billion_edges()
   cliques_grouped_both_ways()
   deep_nesting()
+  a_long_path()
   a_million_edges_listed()
 }
