@@ -10,6 +10,7 @@ part src/all_edges, src/comparing, src/simplifying, proofs/substitution
 
 import ./src/factoring
 import ./src/merging
+import ./src/network { Network }
 import ./src/postfix {
   Operator, Token, Tree, concatenate, operands_after, pop_operand, pop_operands,
 }

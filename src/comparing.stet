@@ -24,7 +24,7 @@ fn all_pairs<V: Key + Copy + Owned>(
   vertices: Set<V>,
   passes: fn(Bool, Bool) -> Bool,
 ) -> Bool {
-  var in_a = Sweep.new(a, vertices), in_b = Sweep.new(b, vertices)
+  var in_a = a.sweep(vertices), in_b = b.sweep(vertices)
   for source in sweep.visiting_order([in_a, in_b], vertices.size) {
     in_a.move_to(source)
     in_b.move_to(source)

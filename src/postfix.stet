@@ -139,17 +139,10 @@ pub proof fn operands_are_ready<V>(before: [Token<V>], tree: Tree<V>, at: Int) {
     middle = left.tokens().size
     if at < middle {
       operands_are_ready(before, left, at)
-      prove identical(tree.tokens()[..at], left.tokens()[..at])
     } else if at < middle + right.tokens().size {
       operands_are_ready(before + left.tokens(), right, at - middle)
-      prove identical(
-        before + tree.tokens()[..at],
-        before + left.tokens() + right.tokens()[..at - middle],
-      )
     } else {
-      reads_back(before, left)
       reads_back(before + left.tokens(), right)
-      prove identical(before + tree.tokens()[..at], before + left.tokens() + right.tokens())
     }
   }
 }
