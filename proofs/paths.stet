@@ -24,3 +24,32 @@ pub proof fn one_more_link(links: [Link], link: Link) {
     }
   }
 }
+
+// A path can't leave a set of nodes that no link leaves.
+pub proof fn stays_inside(links: [Link], inside: [Bool], a: Int, b: Int) {
+  require every link in links {
+    if inside.get(link.0) == true { inside.get(link.1) == true }
+  }
+
+  claim if inside.get(a) == true and leads(links, a, b) { inside.get(b) == true }
+
+  if links.last() is some((from, to)) {
+    rest = links[..links.size - 1]
+    stays_inside(rest, inside, a, b)
+    stays_inside(rest, inside, a, from)
+    stays_inside(rest, inside, to, b)
+  }
+}
+
+// A path can go on along any link from where it ends.
+pub proof fn follows_link(links: [Link], a: Int, link: Link) {
+  require links.has(link)
+
+  claim if leads(links, a, link.0) { leads(links, a, link.1) }
+
+  if links.last() is some(last) and last != link {
+    rest = links[..links.size - 1]
+    follows_link(rest, a, link)
+    follows_link(rest, last.1, link)
+  }
+}

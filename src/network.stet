@@ -169,7 +169,6 @@ fn Network.add_gate(edit self, exits: [Int], left: Operand, right: Operand) -> I
   for at, exit in exits {
     invariant is_gated(@links, old @links, exits[..at], gate, right.fan)
 
-    proof paths.one_more_link(@links, (exit, gate))
     @links.push((exit, gate))
   }
 

@@ -155,3 +155,27 @@ proof fn others_are_kept(before: Builder, after: Builder) {
     after.network.describes(after.operands[i], after.exits_of(i))
   }
 }
+
+// A node is lit if it's the source, or a lit node links to it.
+pub spec fn Network.is_lit_from(self, source: Int, lit: [Bool]) -> Bool {
+  lit.size == @weights.size and 0 <= source < lit.size and every node in 0..lit.size {
+    lit[node]
+      == (node == source or any link in @links { link.1 == node and lit.get(link.0) == true })
+  }
+}
+
+// There's only one way to light the nodes, since no cycle can keep itself lit.
+pub proof fn settled_is_reached(network: Network, lit: [Bool], source: Int, node: Int) {
+  require network.is_ordered(), network.is_lit_from(source, lit), 0 <= node < lit.size
+  decreases if network.is_gate(node) { node } else { 2 * lit.size - node }
+
+  claim lit[node] == leads(network.links, source, node)
+
+  paths.stays_inside(network.links, lit, source, node)
+  if lit[node] and node != source {
+    if network.links.first_where(link => link.1 == node and lit.get(link.0) == true) is some(link) {
+      settled_is_reached(network, lit, source, link.0)
+      paths.follows_link(network.links, source, link)
+    }
+  }
+}

@@ -4,8 +4,12 @@
 // tracked as a reference count. Moving to another source lights its paths before it puts out the
 // old ones, so the work is only in where the two differ. All the sources of a biclique cost as much
 // as one.
+
+part sweep_proof
+
 import graph
-import ./network { Network }
+import ../proofs/paths { leads }
+import ./network { Network, settled_is_reached }
 
 pub type Sweep {
   vertex_count: Size,
@@ -20,9 +24,28 @@ pub type Sweep {
   // The vertices that the last move added to the targets, or took out of them.
   pub readonly changed: List<Int> = [],
   pending: List<Int> = [],
+  pub readonly network: ProofOnly<Network>,
+}
+  claim @network.is_ordered() and @vertex_count == @network.vertex_count
+  claim @counts.size == @network.weights.size and has_links(@links, @network)
+  claim @pending.is_empty()
+  claim every y: Int {
+    @targets.has(y) == (0 <= y < @vertex_count and @counts[@vertex_count + y] > 0)
+  }
+  claim every y in @changed { 0 <= y < @vertex_count }
+
+// Each node's count is right for the current source. That's true between moves.
+pub spec fn Sweep.is_settled(self) -> Bool {
+  (if @source is some(source) { 0 <= source < @vertex_count } else { @targets.is_empty() })
+    and every node in 0..@counts.size { surplus(@links, @counts, node) == Int(@source == node) }
 }
 
 pub fn Sweep.new(take network: Network) -> Sweep {
+  proved require network.is_ordered()
+
+  claim identical(result.network, network) and result.is_settled() and result.targets.is_empty()
+
+  built: ProofOnly<Network> = proof_only(network)
   var weights = take network.weights
   links = graph.Graph.from_edges(weights.size, network.links)
     else panic("the network has fewer than 2^32 nodes and links")
@@ -34,24 +57,87 @@ pub fn Sweep.new(take network: Network) -> Sweep {
     }
   }
 
-  Sweep { vertex_count: network.vertex_count, links, counts: List.filled(weights.size, 0), weights }
+  Sweep {
+    vertex_count: network.vertex_count,
+    links,
+    counts: List.filled(weights.size, 0),
+    weights,
+    network: built,
+  }
 }
 
 pub fn Sweep.move_to(edit self, source: Int) {
+  proved require @is_settled(), 0 <= source < @network.vertex_count
+
+  claim @is_settled() and identical(@network, old @network)
+  claim every y: Int {
+    @targets.has(y) == (0 <= y < @network.vertex_count and @network.has_path(source, y))
+  }
+
+  claim every y: Int { @changed.has(y) or @targets.has(y) == (old @targets).has(y) }
+
   @changed.clear()
   @spread(source, 1)
   if replace(edit @source, source) is some(previous) { @spread(previous, -1) }
+  prove every y in 0..@vertex_count {
+    (@counts[@vertex_count + y] > 0) == @network.has_path(source, y)
+  } by {
+    lit_nodes_are_reached(@links, @network, @counts, source, @vertex_count + y)
+  }
 }
 
 // Adds 1 or -1 to a node's count, and passes that on from each node that it lights or puts out.
 fn Sweep.spread(edit self, start: Int, change: Int) {
+  proved require change == 1 or change == -1
+
+  claim every node in 0..@counts.size {
+    surplus(@links, @counts, node)
+      == surplus(@links, old @counts, node) + if node == start { change } else { 0 }
+  }
+
+  claim every y: Int {
+    @changed.has(y) or (not (old @changed).has(y) and @targets.has(y) == (old @targets).has(y))
+  }
+
   @pending.push(start)
   while @pending.pop() is some(node) {
+    invariant every each in 0..@counts.size {
+      surplus(@links, @counts, each) + change * @pending.count_of(each)
+        == surplus(@links, old @counts, each) + if each == start { change } else { 0 }
+    }
+
+    invariant every y: Int {
+      @targets.has(y) == (0 <= y < @vertex_count and @counts[@vertex_count + y] > 0)
+    }
+
+    invariant every y: Int {
+      @changed.has(y) or (not (old @changed).has(y) and @targets.has(y) == (old @targets).has(y))
+    }
+
+    spec before = @counts
     was_lit = @counts[node] > 0
     @counts[node] += change
+    prove every each in 0..@counts.size {
+      surplus(@links, @counts, each)
+        == surplus(@links, before, each)
+          + (if each == node { change } else { 0 })
+          - if was_lit == (@counts[node] > 0) { 0 } else { change * link_count(@links, node, each) }
+    } by {
+      one_count_changes(@links, before, node, @counts[node], each, @counts.size)
+    }
+
     if was_lit == (@counts[node] > 0) { continue }
 
-    for next in @links.successors(node) { @pending.push(next) }
+    spec waiting = @pending
+    for at, next in @links.successors(node) {
+      invariant every each: Int {
+        @pending.count_of(each)
+          == waiting.count_of(each) + @links.successors(node)[..at].count(other => other == each)
+      }
+
+      @pending.push(next)
+    }
+
     if @vertex_count <= node < 2 * @vertex_count {
       target = node - @vertex_count
       if was_lit { @targets.swap_remove(target) } else { @targets.add(target) }
@@ -63,6 +149,8 @@ fn Sweep.spread(edit self, start: Int, change: Int) {
 // An order of the vertices that keeps these sweeps' moves small, by putting those that share their
 // heaviest gates together. Any order would give the same answers.
 pub fn visiting_order(sweeps: [read Sweep], vertex_count: Size) -> List<Int> {
+  claim is_permutation(result, range_list(0, vertex_count))
+
   keys = List.filled_by(vertex_count, vertex => {
     var gates = List<(Int, Int)>()
     for which, sweep in sweeps {

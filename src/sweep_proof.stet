@@ -1,0 +1,85 @@
+// Why counting references lights exactly the nodes that the source leads to.
+
+part of sweep
+
+spec fn link_count(links: graph.Graph, from: Int, to: Int) -> Int {
+  claim result >= 0
+
+  if 0 <= from < links.node_count { links.successors(from).count(next => next == to) } else { 0 }
+}
+
+spec fn has_links(links: graph.Graph, network: Network) -> Bool {
+  links.node_count == network.weights.size and every from: Int {
+    every to: Int {
+      (link_count(links, from, to) > 0) == network.links.has((from, to))
+    }
+  }
+}
+
+// How many links lead to this node from the lit ones below the limit.
+spec fn inflow(links: graph.Graph, counts: [Int], node: Int, limit: Int) -> Int {
+  require limit <= counts.size
+
+  claim result >= 0
+  claim (result > 0)
+    == any from in 0..limit { counts[from] > 0 and link_count(links, from, node) > 0 }
+
+  if limit <= 0 { return 0 }
+  inflow(links, counts, node, limit - 1)
+    + if counts[limit - 1] > 0 { link_count(links, limit - 1, node) } else { 0 }
+}
+
+// The part of a node's count that its links don't account for.
+spec fn surplus(links: graph.Graph, counts: [Int], node: Int) -> Int {
+  require 0 <= node < counts.size
+
+  counts[node] - inflow(links, counts, node, counts.size)
+}
+
+proof fn one_count_changes(
+  links: graph.Graph,
+  counts: [Int],
+  at: Int,
+  count: Int,
+  node: Int,
+  limit: Int,
+) {
+  require 0 <= at < counts.size, limit <= counts.size
+
+  claim inflow(links, counts.with_item_at(at, count), node, limit)
+    == inflow(links, counts, node, limit)
+      + if at >= limit or (count > 0) == (counts[at] > 0) {
+        0
+      } else if count > 0 {
+        link_count(links, at, node)
+      } else {
+        -link_count(links, at, node)
+      }
+
+  if limit > 0 { one_count_changes(links, counts, at, count, node, limit - 1) }
+}
+
+proof fn lit_nodes_are_reached(
+  links: graph.Graph,
+  network: Network,
+  counts: [Int],
+  source: Int,
+  node: Int,
+) {
+  require network.is_ordered(), has_links(links, network), counts.size == network.weights.size
+  require 0 <= source < counts.size, 0 <= node < counts.size
+  require every each in 0..counts.size { surplus(links, counts, each) == Int(each == source) }
+
+  claim (counts[node] > 0) == leads(network.links, source, node)
+
+  lit = counts.map(count => count > 0)
+  prove every each in 0..counts.size {
+    lit[each]
+      == (each == source
+        or any link in network.links { link.1 == each and lit.get(link.0) == true })
+  } by {
+    prove surplus(links, counts, each) == Int(each == source)
+  }
+
+  settled_is_reached(network, lit, source, node)
+}
