@@ -1,7 +1,13 @@
 // The laws of the algebra. This file is only here for its proofs, and users can't import it.
 import ./sumgraph { Graph }
 
-// This is what `==` means for graphs.
+// The laws below are stated with `is_same`, which is what a caller's `==` answers.
+pub fn are_equal(a: Graph<Int>, b: Graph<Int>) -> Bool {
+  claim result == is_same(a, b)
+
+  a == b
+}
+
 spec fn is_same(a: Graph<Int>, b: Graph<Int>) -> Bool {
   (every x: Int { a.is_vertex(x) == b.is_vertex(x) }) and every x: Int {
     every y: Int { a.is_edge(x, y) == b.is_edge(x, y) }
@@ -11,6 +17,14 @@ spec fn is_same(a: Graph<Int>, b: Graph<Int>) -> Bool {
 pub proof fn connect_distributes_over_overlay(a: Graph<Int>, b: Graph<Int>, c: Graph<Int>) {
   claim is_same(a.connect(b.overlay(c)), a.connect(b).overlay(a.connect(c)))
   claim is_same(a.overlay(b).connect(c), a.connect(c).overlay(b.connect(c)))
+}
+
+// The same law, as a caller would test it.
+pub fn distributes_by_equality(a: Graph<Int>, b: Graph<Int>, c: Graph<Int>) -> Bool {
+  claim result
+
+  a.connect(b.overlay(c)) == a.connect(b).overlay(a.connect(c))
+    and a.overlay(b).connect(c) == a.connect(c).overlay(b.connect(c))
 }
 
 pub proof fn both_are_associative(a: Graph<Int>, b: Graph<Int>, c: Graph<Int>) {

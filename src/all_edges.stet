@@ -34,4 +34,16 @@ fn Graph.each_source<V, E>(self, vertices: Set<V>, visit: fn(Int, Set<Int>) fail
 }
 
 // A vertex's number is its position in `vertices`, which has to have all of this graph's.
-fn Graph.sweep(self, vertices: Set<V>) -> Sweep { Sweep.new(Network.new(@tokens, @tree, vertices)) }
+fn Graph.sweep(self, vertices: Set<V>) -> Sweep {
+  claim @is_swept_by(result, vertices) and result.is_settled() and result.targets.is_empty()
+
+  Sweep.new(Network.new(@tokens, @tree, vertices))
+}
+
+spec fn Graph.is_swept_by(self, cursor: Sweep, vertices: Set<V>) -> Bool {
+  cursor.network.vertex_count == vertices.size and every x in 0..vertices.size {
+    every y in 0..vertices.size {
+      cursor.network.has_path(x, y) == @is_edge(vertices.key_at(x), vertices.key_at(y))
+    }
+  }
+}

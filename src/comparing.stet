@@ -2,9 +2,29 @@
 
 part of sumgraph
 
+// Claims compare graphs by these two. Code asks `is_subgraph_of` and `==`.
+pub spec fn Graph.is_within(self, other: Graph<V>) -> Bool {
+  (every x: V {
+    if @is_vertex(x) { other.is_vertex(x) }
+  })
+    and every x: V {
+      every y: V {
+        if @is_edge(x, y) { other.is_edge(x, y) }
+      }
+    }
+}
+
+pub spec fn Graph.is_same(self, other: Graph<V>) -> Bool {
+  (every x: V { @is_vertex(x) == other.is_vertex(x) }) and every x: V {
+    every y: V { @is_edge(x, y) == other.is_edge(x, y) }
+  }
+}
+
 // Two graphs are equal when they have the same vertices and edges, however they were written.
 Graph<V> is Equal {
   fn equals(self, other: Self) -> Bool {
+    claim result == @is_same(other)
+
     vertices = @vertices()
     vertices == other.vertices() and all_pairs(self, other, vertices, (a, b) => a == b)
   }
@@ -12,29 +32,64 @@ Graph<V> is Equal {
 
 // Whether the other graph has all of this one's vertices and edges.
 pub fn Graph.is_subgraph_of(self, other: Graph<V>) -> Bool {
+  claim result == @is_within(other)
+
   vertices = other.vertices()
   vertices.has_all(@vertices()) and all_pairs(self, other, vertices, (a, b) => b or not a)
 }
 
 // Whether every pair of vertices passes a test, which is told whether the pair is an edge in each
-// graph. It has to pass a pair that's an edge in neither.
+// graph.
 fn all_pairs<V: Key + Copy + Owned>(
   a: Graph<V>,
   b: Graph<V>,
   vertices: Set<V>,
-  passes: fn(Bool, Bool) -> Bool,
+  passes: pure fn(Bool, Bool) -> Bool,
 ) -> Bool {
-  var in_a = a.sweep(vertices), in_b = b.sweep(vertices)
-  for source in sweep.visiting_order([in_a, in_b], vertices.size) {
-    in_a.move_to(source)
-    in_b.move_to(source)
+  proved require passes(false, false)
+
+  claim result == every x in vertices {
+    every y in vertices { passes(a.is_edge(x, y), b.is_edge(x, y)) }
+  }
+
+  sweeps_agree(a.sweep(vertices), b.sweep(vertices), vertices.size, passes)
+}
+
+// The same test, on the vertices' numbers.
+fn sweeps_agree(
+  take a: Sweep,
+  take b: Sweep,
+  count: Size,
+  passes: pure fn(Bool, Bool) -> Bool,
+) -> Bool {
+  proved require a.is_settled(), a.targets.is_empty(), a.network.vertex_count == count
+  proved require b.is_settled(), b.targets.is_empty(), b.network.vertex_count == count
+  proved require passes(false, false)
+
+  claim result == every x in 0..count {
+    every y in 0..count { passes(a.network.has_path(x, y), b.network.has_path(x, y)) }
+  }
+
+  order = sweep.visiting_order([a, b], count)
+  for at, source in order {
+    invariant every y: Int { passes(a.targets.has(y), b.targets.has(y)) }
+    invariant every x in order[..at] {
+      every y in 0..count { passes(a.network.has_path(x, y), b.network.has_path(x, y)) }
+    }
+
+    a.move_to(source)
+    b.move_to(source)
 
     // A target that changed in neither graph passes, as it did for the last source.
-    for changed in [in_a.changed[..], in_b.changed[..]] {
-      if not changed.all(target => passes(in_a.targets.has(target), in_b.targets.has(target))) {
-        return false
-      }
+    if not a.changed.all(target => passes(a.targets.has(target), b.targets.has(target))) {
+      return false
     }
+
+    if not b.changed.all(target => passes(a.targets.has(target), b.targets.has(target))) {
+      return false
+    }
+
+    prove every y: Int { passes(a.targets.has(y), b.targets.has(y)) }
   }
 
   true

@@ -131,7 +131,8 @@ spec fn Network.adds_paths(
 }
 
 proof fn exits_are_reordered(network: Network, tree: Tree<Int>, exits: [Int], moved: [Int]) {
-  require network.has_exits(tree, exits), every exit: Int { moved.has(exit) == exits.has(exit) }
+  require network.has_exits(tree, exits)
+  require every exit in moved { exits.has(exit) }, every exit in exits { moved.has(exit) }
 
   claim network.has_exits(tree, moved)
 }

@@ -6,7 +6,9 @@ part of sumgraph
 // helps, but the result isn't always the smallest possible.
 pub fn Graph.simplified(self) -> Graph<V> {
   claim result.size() < @size() or identical(result, self)
-  claim identical(result, self) or result == self
+
+  // This holds because of the test by `==` at the end. The rules themselves aren't proved.
+  claim result.is_same(self)
 
   var best = copy self
   loop {
