@@ -192,6 +192,10 @@ pub spec fn Network.has_path(self, node: Int, y: Int) -> Bool {
   leads(@links, node, @vertex_count + y)
 }
 
+pub spec fn Network.paths_from(self, x: Int) -> Int {
+  range_list(0, @vertex_count).count(y => @has_path(x, y))
+}
+
 // A start counts as a gate, and an end as a fan.
 spec fn Network.is_gate(self, node: Int) -> Bool {
   0 <= node < @vertex_count or (2 * @vertex_count <= node < @weights.size and @weights[node] > 0)

@@ -146,6 +146,33 @@ fn Sweep.spread(edit self, start: Int, change: Int) {
   }
 }
 
+// How many pairs of vertices have a path between them.
+pub fn Sweep.path_count(take self) -> Int {
+  proved require @is_settled()
+
+  claim result == range_list(0, @network.vertex_count).sum(x => @network.paths_from(x))
+
+  spec network = @network
+  order = @order()
+  var count = 0
+  for at, source in order {
+    invariant count == order[..at].sum(x => network.paths_from(x))
+
+    @move_to(source)
+    proof targets_are_counted(network, source, @targets)
+    count += @targets.size
+  }
+
+  count
+}
+
+pub fn Sweep.order(self) -> List<Int> {
+  claim result.all_distinct(x => x) and is_permutation(result, range_list(0, @network.vertex_count))
+  claim every x: Int { result.has(x) == (0 <= x < @network.vertex_count) }
+
+  visiting_order([self], @vertex_count)
+}
+
 // An order of the vertices that keeps these sweeps' moves small, by putting those that share their
 // heaviest gates together. Any order would give the same answers.
 pub fn visiting_order(sweeps: [read Sweep], vertex_count: Size) -> List<Int> {

@@ -83,3 +83,27 @@ proof fn lit_nodes_are_reached(
 
   settled_is_reached(network, lit, source, node)
 }
+
+proof fn targets_are_counted(network: Network, source: Int, targets: Set<Int>) {
+  require every y: Int {
+    targets.has(y) == (0 <= y < network.vertex_count and network.has_path(source, y))
+  }
+
+  claim targets.size == network.paths_from(source)
+
+  members = targets.keys()
+  size_is_count(members, network.vertex_count)
+  prove every y in 0..network.vertex_count { members.has(y) == network.has_path(source, y) }
+}
+
+proof fn size_is_count(members: [Int], limit: Int) {
+  require members.all_distinct(x => x), every x in members { 0 <= x < limit }
+
+  claim members.size == range_list(0, limit).count(x => members.has(x))
+
+  if members.last() is some(last) {
+    rest = members[..members.size - 1]
+    size_is_count(rest, limit)
+    count_differs_at(range_list(0, limit), last, x => members.has(x), x => rest.has(x))
+  }
+}

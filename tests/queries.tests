@@ -20,6 +20,12 @@ test "each edge is listed and counted once" (recipe: Recipe) {
   expect recipe.graph().edge_count() == recipe.model().edges.size
 }
 
+test "each edge is visited once" (recipe: Recipe) {
+  var visited = List<(Int, Int)>()
+  recipe.graph().each_edge((from, to) => visited.push((from, to)))
+  expect visited.sorted() == recipe.model().edges.keys().sorted()
+}
+
 data Found { from: Int, to: Int }
 
 test "each_edge stops at its closure's first failure" {
