@@ -73,3 +73,7 @@ pub fn filter_by_table(graph: Graph<Int>, kept: Set<Int>) -> Graph<Int> {
 pub fn merge_by_table(graph: Graph<Int>, merged: Set<Int>, into: Int) -> Graph<Int> {
   graph.merge_vertices(vertex => merged.has(vertex), into)
 }
+
+pub fn filter_edges_by_table(graph: Graph<Int>, kept: Set<(Int, Int)>) -> Graph<Int> {
+  graph.filter_edges((from, to) => kept.has((from, to)))
+}

@@ -6,7 +6,7 @@
 pub module
 
 part src/shapes, src/folding, src/neighbors, src/vertex_edits, src/edge_edits, src/absorbing
-part src/all_edges, src/comparing, src/simplifying, proofs/substitution
+part src/all_edges, src/edge_filter, src/comparing, src/simplifying, proofs/substitution
 
 import ./src/factoring
 import ./src/merging

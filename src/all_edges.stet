@@ -102,15 +102,6 @@ pub fn Graph.edges(self) -> List<(V, V)> {
   edges
 }
 
-// Calls `visit` with each vertex and its successors, as positions in `vertices`.
-fn Graph.each_source<V, E>(self, vertices: Set<V>, visit: fn(Int, Set<Int>) fails E) fails E {
-  var cursor = @sweep(vertices)
-  for source in sweep.visiting_order([cursor], vertices.size) {
-    cursor.move_to(source)
-    visit(source, cursor.targets)
-  }
-}
-
 // A vertex's number is its position in `vertices`, which has to have all of this graph's.
 fn Graph.sweep(self, vertices: Set<V>) -> Sweep {
   claim @is_swept_by(result, vertices) and result.is_settled() and result.targets.is_empty()

@@ -148,63 +148,3 @@ pub fn Graph.contract_edge(self, from: V, to: V) -> Graph<V> {
   if not @has_edge(from, to) { return self }
   @remove_edge(from, to).merge_vertices(vertex => vertex == to, into: from)
 }
-
-// Keeps the edges that pass the test, and all the vertices. It has to ask about every edge, and may
-// ask more than once, but the expression is only rewritten around the edges that go.
-pub fn Graph.filter_edges(self, keep: pure fn(V, V) -> Bool) -> Graph<V> {
-  vertices = @vertices()
-  cover = @cover_rejected(vertices, keep)
-  if cover.is_empty() { return self }
-
-  // The covering vertices are taken out, and their edges are written again. Sources that are left
-  // with the same targets share one product.
-  var sources_of = Map<List<Int>, List<V>>()
-  @each_source(vertices, (source, targets) => {
-    from = vertices.key_at(source)
-    is_covering = cover.has(source)
-    var kept = targets.filter_map(target => {
-      if (is_covering or cover.has(target)) and keep(from, vertices.key_at(target)) {
-        target
-      } else {
-        none
-      }
-    })
-
-    kept.sort()
-    if is_covering or not kept.is_empty() { sources_of.get_or_insert(kept, []).push(from) }
-  })
-
-  taken_out = Set<V>.of(cover.map(at => copy vertices.key_at(at)))
-  var graph = @filter_vertices(vertex => not taken_out.has(vertex))
-  for targets, sources in sources_of {
-    graph = graph.overlay(Graph<V>.biclique(sources, targets.map(at => copy vertices.key_at(at))))
-  }
-
-  graph.absorb_vertices()
-}
-
-// The positions of some vertices that include an end of every rejected edge. To keep them few, it
-// takes the end that has more rejected edges.
-fn Graph.cover_rejected(self, vertices: Set<V>, keep: pure fn(V, V) -> Bool) -> Set<Int> {
-  var rejections = List.filled(vertices.size, 0), cover = Set<Int>()
-  @each_rejected(vertices, keep, (from, to) => {
-    rejections[from] += 1
-    rejections[to] += 1
-  })
-
-  @each_rejected(vertices, keep, (from, to) => {
-    if not cover.has(from) and not cover.has(to) {
-      cover.add(if rejections[from] >= rejections[to] { from } else { to })
-    }
-  })
-
-  cover
-}
-
-fn Graph.each_rejected(self, vertices: Set<V>, keep: pure fn(V, V) -> Bool, visit: fn(Int, Int)) {
-  @each_source(vertices, (from, targets) => {
-    for to in targets {
-      if not keep(vertices.key_at(from), vertices.key_at(to)) { visit(from, to) }
-    }
-  })
-}
