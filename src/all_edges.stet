@@ -70,6 +70,7 @@ pub fn Graph.edges(self) -> List<(V, V)> {
   var edges = List<(V, V)>(), cursor = @sweep(vertices)
   order = cursor.order()
   for at, source in order {
+    invariant cursor.is_settled() and @is_swept_by(cursor, vertices)
     invariant edges.all_distinct(edge => edge)
     invariant every edge in edges { @is_edge(edge.0, edge.1) }
     invariant every x in 0..vertices.size {

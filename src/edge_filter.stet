@@ -129,6 +129,7 @@ fn Graph.group_kept(
   var groups = Groups<V>(), cursor = @sweep(vertices)
   order = cursor.order()
   for at, source in order {
+    invariant cursor.is_settled() and @is_swept_by(cursor, vertices)
     invariant @has_only_kept(groups, vertices, keep)
     invariant every x in order[..at] { @is_grouped(x, groups, vertices, cover, keep) }
 

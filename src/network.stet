@@ -31,16 +31,19 @@ pub fn Network.new<V: Key + Copy + Owned>(
   tree: ProofOnly<Tree<V>>,
   vertices: Set<V>,
 ) -> Network {
-  proved require identical(tokens.items(), tree.tokens()), tree is :empty or tree.has_no_gaps()
+  spec is_written =
+    identical(tokens.items(), tree.tokens()) and (tree is :empty or tree.has_no_gaps())
 
   claim result.vertex_count == vertices.size and result.is_ordered()
-  claim every x in 0..vertices.size {
-    every y in 0..vertices.size {
-      result.has_path(x, y) == tree.is_edge(vertices.key_at(x), vertices.key_at(y))
+  claim if is_written {
+    every x in 0..vertices.size {
+      every y in 0..vertices.size {
+        result.has_path(x, y) == tree.is_edge(vertices.key_at(x), vertices.key_at(y))
+      }
     }
   }
 
-  proof if tree is not :empty { postfix.reads_back([], tree) }
+  proof if tree.has_no_gaps() { postfix.reads_back([], tree) }
 
   var builder = Builder {
     network: Network { vertex_count: vertices.size, weights: List.filled(2 * vertices.size, 0) },

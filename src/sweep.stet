@@ -12,7 +12,7 @@ import ../proofs/paths { leads }
 import ./network { Network, settled_is_reached }
 
 pub type Sweep {
-  vertex_count: Size,
+  pub readonly vertex_count: Size,
   links: graph.Graph,
   // For a gate, how many mentions of vertices it leads to. It's 0 for other nodes.
   weights: List<Int>,
@@ -26,7 +26,7 @@ pub type Sweep {
   pending: List<Int> = [],
   pub readonly network: ProofOnly<Network>,
 }
-  claim @network.is_ordered() and @vertex_count == @network.vertex_count
+  claim @vertex_count == @network.vertex_count and 2 * @vertex_count <= @counts.size
   claim @counts.size == @network.weights.size and has_links(@links, @network)
   claim @pending.is_empty()
   claim every y: Int {
@@ -34,16 +34,19 @@ pub type Sweep {
   }
   claim every y in @changed { 0 <= y < @vertex_count }
 
-// Each node's count is right for the current source. That's true between moves.
+// Each node's count is right for the current source. That's true between moves. The claims below
+// have it as a condition, since every importer would have to prove a `proved require` again.
 pub spec fn Sweep.is_settled(self) -> Bool {
-  (if @source is some(source) { 0 <= source < @vertex_count } else { @targets.is_empty() })
+  @network.is_ordered()
+    and (if @source is some(source) { 0 <= source < @vertex_count } else { @targets.is_empty() })
     and every node in 0..@counts.size { surplus(@links, @counts, node) == Int(@source == node) }
 }
 
 pub fn Sweep.new(take network: Network) -> Sweep {
-  proved require network.is_ordered()
+  require 2 * network.vertex_count <= network.weights.size
 
-  claim identical(result.network, network) and result.is_settled() and result.targets.is_empty()
+  claim identical(result.network, network) and result.targets.is_empty()
+  claim if network.is_ordered() { result.is_settled() }
 
   built: ProofOnly<Network> = proof_only(network)
   var weights = take network.weights
@@ -67,11 +70,15 @@ pub fn Sweep.new(take network: Network) -> Sweep {
 }
 
 pub fn Sweep.move_to(edit self, source: Int) {
-  proved require @is_settled(), 0 <= source < @network.vertex_count
+  require 0 <= source < @vertex_count
 
-  claim @is_settled() and identical(@network, old @network)
-  claim every y: Int {
-    @targets.has(y) == (0 <= y < @network.vertex_count and @network.has_path(source, y))
+  spec was_settled = (old self).is_settled()
+
+  claim identical(@network, old @network)
+  claim if was_settled {
+    @is_settled() and every y: Int {
+      @targets.has(y) == (0 <= y < @network.vertex_count and @network.has_path(source, y))
+    }
   }
 
   claim every y: Int { @changed.has(y) or @targets.has(y) == (old @targets).has(y) }
@@ -80,9 +87,11 @@ pub fn Sweep.move_to(edit self, source: Int) {
   @spread(source, 1)
   if replace(edit @source, source) is some(previous) { @spread(previous, -1) }
   prove every y in 0..@vertex_count {
-    (@counts[@vertex_count + y] > 0) == @network.has_path(source, y)
+    not was_settled or (@counts[@vertex_count + y] > 0) == @network.has_path(source, y)
   } by {
-    lit_nodes_are_reached(@links, @network, @counts, source, @vertex_count + y)
+    if was_settled {
+      lit_nodes_are_reached(@links, @network, @counts, source, @vertex_count + y)
+    }
   }
 }
 
@@ -148,18 +157,21 @@ fn Sweep.spread(edit self, start: Int, change: Int) {
 
 // How many pairs of vertices have a path between them.
 pub fn Sweep.path_count(take self) -> Int {
-  proved require @is_settled()
-
-  claim result == range_list(0, @network.vertex_count).sum(x => @network.paths_from(x))
+  claim if @is_settled() {
+    result == range_list(0, @network.vertex_count).sum(x => @network.paths_from(x))
+  }
 
   spec network = @network
+  spec was_settled = @is_settled()
   order = @order()
   var count = 0
   for at, source in order {
-    invariant count == order[..at].sum(x => network.paths_from(x))
+    invariant if was_settled {
+      @is_settled() and count == order[..at].sum(x => network.paths_from(x))
+    }
 
     @move_to(source)
-    proof targets_are_counted(network, source, @targets)
+    proof if was_settled { targets_are_counted(network, source, @targets) }
     count += @targets.size
   }
 
