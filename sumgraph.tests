@@ -1,0 +1,27 @@
+import random
+import ./tests/model { Recipe, observe, random_graph }
+
+// `simplified` only checks the rewrites that it accepts, and only at the end. A rule's mistake
+// could hide in a larger result until some user's graph made it a smaller one.
+fn check_rules(graph: Graph<Int>, limit: Int) {
+  for rule in Rule.all {
+    expect observe(graph.rewritten(rule), limit) == observe(graph, limit)
+  }
+}
+
+test "each rule keeps a small graph, whether or not its rewrite is accepted" (recipe: Recipe) {
+  check_rules(recipe.graph(), 6)
+}
+
+test "each rule keeps a sum of overlapping products" (seed: u32) {
+  var rng = random.new(seed), graph = Graph<Int>.empty()
+  for _ in 0..2 + rng.below(8) {
+    (left, _) = random_graph(edit rng, 1 + rng.below(8), 8)
+    (right, _) = random_graph(edit rng, 1 + rng.below(4), 16)
+    graph = graph.overlay(left.connect(right))
+  }
+
+  check_rules(graph, 16)
+  check_rules(graph.reversed(), 16)
+  expect observe(graph.simplified(), 16) == observe(graph, 16)
+}
