@@ -1,4 +1,4 @@
-// Paths through a list of links between numbered nodes. This is only for proofs.
+// Paths through a list of links between numbered nodes. Its functions are only for proofs.
 
 pub type Link = (Int, Int)
 
@@ -14,15 +14,6 @@ pub spec fn leads(links: [Link], a: Int, b: Int) -> Bool {
 
 pub spec fn leads_to_any(links: [Link], a: Int, nodes: [Int]) -> Bool {
   any node in nodes { leads(links, a, node) }
-}
-
-pub proof fn one_more_link(links: [Link], link: Link) {
-  claim every a: Int {
-    every b: Int {
-      leads(links + [link], a, b)
-        == (leads(links, a, b) or (leads(links, a, link.0) and leads(links, link.1, b)))
-    }
-  }
 }
 
 // A path can't leave a set of nodes that no link leaves.
