@@ -13,6 +13,7 @@
 4. An edit changes the vertices and edges that I asked it to, and no others.
 5. Simplifying never changes my graph, and only changes its expression to make it smaller.
 6. However deeply my expression is nested, it doesn't overflow the stack.
+7. Editing vertices, or one edge, keeps a dense graph compact, and never lists its edges.
 
 ## Other rules
 - An edit that names an edge or a vertex that isn't there leaves the graph as it is, and such a vertex has no neighbors.

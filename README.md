@@ -54,11 +54,28 @@ Graphs are values, and each edit returns a new one. A graph's `size()` is how ma
 ## What's proved
 The proofs are for graphs of Int, and for graphs of Text as far as the demo uses them. They cover the calls that return, and closures that can't panic.
 - `overlay`, `connect` and the calls that make a graph give exactly the vertices and edges that they should.
-- Connecting distributes over overlaying on both sides, in that both ways of writing it have the same vertices and edges. So do the algebra's other laws, in proved.stet.
-- `has_edge`, `has_vertex`, `vertices`, `successors` and `predecessors` give the right answers.
-- `substitute`, `map`, `merge_vertices`, `filter_vertices`, `remove_vertex`, `reversed`, `remove_edge` and `reverse_edge` make the change that was asked for, and no other.
+- `==` is true exactly when two graphs have the same vertices and edges, and `is_subgraph_of` exactly when the second has all of the first's.
+- Connecting distributes over overlaying on both sides, so the two ways of writing it are `==`. The algebra's other laws are in proved.stet.
+- `has_edge`, `has_vertex`, `vertices`, `successors`, `predecessors` and `edge_count` give the right answers. `edges` lists each edge once and nothing else, and `each_edge` visits them so, unless its closure fails.
+- `has_edge` always ends and never panics, and it doesn't call `edges` or `each_edge`.
+- Every call that substitutes, merges, filters or reverses makes the change that was asked for, and no other.
 - `simplified` returns a smaller expression, or the very one that it was given.
+- Edits keep an expression compact, as the table says. A vertex's degree is its number of successors plus its number of predecessors, and is at most twice the size.
 
-**Checked on every call:** `simplified` compares its result with the original by `==`, and would panic if they differed.
+| After | The size is |
+|-|-|
+| `map`, `merge_vertices`, `reversed` | the same |
+| `filter_vertices`, `remove_vertex` | no larger |
+| `substitute`, `replace_vertex` | what it is with each mention of a vertex replaced by that vertex's graph |
+| `remove_edge`, `contract_edge` | larger by at most the degree of the edge's source |
+| `reverse_edge` | larger by at most that degree, plus 2 |
+| `replace_edge` | larger by at most that degree, plus 2, plus twice the size of the new graph |
 
-**Only tested,** against a model that lists every edge: `==`, `is_subgraph_of`, `edge_count`, `each_edge`, `edges`, `filter_edges`, `replace_vertex`, `replace_edge`, `contract_edge`, `fold`, and that `simplified` keeps the graph. Examples test printing and what `simplified` finds. That an edge test never expands the graph is tested too: test/scale.stet makes a thousand of them on a graph with ten billion edges, which couldn't finish otherwise. It also runs expressions nested 200,000 deep.
+**Checked on every call:** that `simplified` keeps the graph. It compares its result with the original by the proved `==`, and would panic if they differed, so it can't return another graph. That its rules never cause that panic is only tested, a rule at a time.
+
+**Only tested:**
+- **Time and memory,** and so that an edge test never expands the graph. A test runs `has_edge` on 400 million edges under limits on both. test/scale.stet does so for queries and edits on ten billion edges, and names the check that goes over.
+- **That nesting doesn't overflow the stack,** apart from `has_edge`. The same script runs expressions nested 200,000 deep.
+- **That the other calls end without a panic.**
+- **`fold`,** against a model that lists every edge. The proved calls are tested against that model too.
+- **By examples:** printing, the order of `vertices`, what `simplified` finds, and how compact the result of `filter_edges` is.
