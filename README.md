@@ -56,7 +56,8 @@ The proofs are for graphs of Int, and for graphs of Text as far as the demo uses
 - `overlay`, `connect` and the calls that make a graph give exactly the vertices and edges that they should.
 - `==` is true exactly when two graphs have the same vertices and edges, and `is_subgraph_of` exactly when the second has all of the first's.
 - Connecting distributes over overlaying on both sides, so the two ways of writing it are `==`. The algebra's other laws are in proved.stet.
-- `has_edge`, `has_vertex`, `vertices`, `successors`, `predecessors` and `edge_count` give the right answers. `edges` lists each edge once and nothing else, and `each_edge` visits them so, unless its closure fails.
+- `has_edge`, `has_vertex`, `vertices`, `successors`, `predecessors` and `edge_count` give the right answers. `edges` lists each edge once, and nothing else.
+- `each_edge` reaches each edge once, and nothing else, unless its closure fails. The one-line helper that hands an edge to the closure is only tested.
 - `has_edge` always ends and never panics, and it doesn't call `edges` or `each_edge`.
 - Every call that substitutes, merges, filters or reverses makes the change that was asked for, and no other.
 - `simplified` returns a smaller expression, or the very one that it was given.
