@@ -114,6 +114,29 @@ fn deep_nesting() {
   })
 }
 
+// Each task precedes all that's nested inside it, which includes a pair of tasks to one side.
+fn a_pair_at_every_level() {
+  n = 100_000
+  var graph = Graph<Int>.empty()
+  for i in 0..n {
+    graph = Graph.vertex(3 * i).connect(graph.overlay(Graph.edge(3 * i + 1, 3 * i + 2)))
+  }
+
+  check("edge_count with pairs", () => graph.edge_count() == 3 * n * (n + 1) / 2)
+  check("equal with pairs", () => graph == graph.overlay(Graph.vertex(0)))
+}
+
+// A chain of tasks precedes one stage, and every other task in it also precedes a second.
+fn two_overlapping_stages() {
+  n = 100_000
+  graph = Graph.path(numbers(0, n))
+    .connect(Graph.of_vertices(numbers(n, n)))
+    .overlay(Graph.biclique(List.filled_by(n / 2, i => 2 * i), numbers(2 * n, n)))
+
+  check("edge_count of two stages", () => graph.edge_count() == n - 1 + n * n + n / 2 * n)
+  check("equal stages", () => graph == graph.overlay(Graph.vertex(0)))
+}
+
 // A path is as deep as it's long, and has few enough edges for the calls that visit them all.
 fn a_long_path() {
   n = 200_000
@@ -140,6 +163,8 @@ fn main() {
   ten_billion_edges()
   cliques_grouped_both_ways()
   deep_nesting()
+  a_pair_at_every_level()
+  two_overlapping_stages()
   a_long_path()
   a_million_edges_listed()
 }
