@@ -1,0 +1,55 @@
+// Draws large, regular expressions, and checks that the time they take follows their size.
+import sumgraph { Graph }
+import tasks
+
+// A layer puts a vertex or an edge on one side of the expression so far.
+data Layer { is_product: Bool, is_on_left: Bool, is_edge: Bool }
+type Pattern = List<Layer> where 1 <= it.size <= 6
+
+fn Layer.part(self, first: Int) -> Graph<Int> {
+  if @is_edge { Graph<Int>.edge(first, first + 1) } else { Graph<Int>.vertex(first) }
+}
+
+data Nest { graph: Graph<Int>, edge_count: Int }
+
+// Repeats the pattern around the core, and mentions each of the vertices from 0 up just once.
+fn nest(pattern: Pattern, depth: Int, core: Int) -> Nest {
+  var graph = Graph<Int>.vertex(core), edge_count = 0
+  for level in 0..depth {
+    layer = pattern[level % pattern.size]
+    part = layer.part(graph.size() - 1)
+    if layer.is_edge { edge_count += 1 }
+    if layer.is_product { edge_count += part.size() * graph.size() }
+    (left, right) = if layer.is_on_left { (part, graph) } else { (graph, part) }
+    graph = if layer.is_product { left.connect(right) } else { left.overlay(right) }
+  }
+
+  Nest { graph, edge_count }
+}
+
+// A test measures this limit in steps, so it doesn't depend on the machine.
+fn is_quickly_true(holds: concurrent fn() -> Bool) -> Bool {
+  tasks.isolated(limits: tasks.Limits { cpu: :total(2s) }, holds)
+}
+
+type Stride = Int where 1 <= it <= 5
+type Strides = List<Stride> where it.size <= 2
+
+// For each stride, one more product leads from every so many of the vertices to new ones.
+test "counting and comparing don't take as long as the edges" (pattern: Pattern, strides: Strides) {
+  set_time_limit(120s)
+  n = 20_000
+  Nest { graph: nested, edge_count } = nest(pattern, n, core: -1)
+  var products = Graph<Int>.empty(), count = edge_count
+  for at, stride in strides {
+    sources = nested.vertices().keys().filter(vertex => vertex % stride == 0)
+    products = products.overlay(Graph.biclique(sources, List.filled_by(n, i => (2 + at) * n + i)))
+    count += sources.size * n
+  }
+
+  graph = nested.overlay(products)
+  swapped = products.overlay(nested)
+  expect is_quickly_true(() => graph.edge_count() == count)
+  expect is_quickly_true(() => graph == swapped)
+  expect is_quickly_true(() => nested.is_subgraph_of(graph))
+}
