@@ -46,7 +46,7 @@ Graphs are values, and each edit returns a new one. A graph's `size()` is how ma
 ## What things cost
 - **Most calls read the whole expression** once or a few times, whatever the number of edges. That includes `has_edge`, so to go through a large graph's edges, use `each_edge`.
 - **Building a graph a piece at a time is cheap,** as in `graph = graph.overlay(piece)`, and there's no limit on nesting.
-- **`==`, `is_subgraph_of` and `edge_count` don't list edges,** and their memory follows the size. They handle a biclique with ten billion edges in under a second, but if many large products overlap irregularly, their time can approach the size times the number of vertices.
+- **`==`, `is_subgraph_of` and `edge_count` don't list edges,** and their memory follows the size. They handle ten billion edges in under a second, however the expression is nested. They're slower if the same vertices are in several large products in unrelated orders: two cliques of the same 200,000 vertices, one of them shuffled, take 3 to 8 seconds. With many such products, the time can approach the size times the number of vertices.
 - **`each_edge`, `edges` and `filter_edges` visit every edge.**
 - **Removing edges can make an expression larger,** since the other edges of one end are written out again. Call `simplified` after many such edits.
 - **`simplified` is the slowest.** It takes about a second to turn a million listed edges into one product, and 15 to 40 seconds for half a million to a million random edges.

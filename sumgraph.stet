@@ -11,6 +11,7 @@ part src/all_edges, src/edge_filter, src/comparing, src/simplifying, proofs/subs
 import ./src/factoring
 import ./src/merging
 import ./src/network { Network }
+import ./src/ordering { visiting_order }
 import ./src/postfix {
   Operator, Token, Tree, concatenate, operands_after, pop_operand, pop_operands,
 }

@@ -11,7 +11,7 @@ pub fn Graph.edge_count(self) -> Int {
   vertices = @vertices()
   cursor = @sweep(vertices)
   proof paths_are_counted(self, cursor, vertices)
-  cursor.path_count()
+  cursor.path_count(visiting_order([self], vertices))
 }
 
 // Calls `visit` once for each edge, in no particular order. It stops at the first call that fails.
@@ -28,7 +28,7 @@ pub fn Graph.each_edge<V, E>(self, visit: fn(V, V) fails E) fails E {
 
   vertices = @vertices()
   var cursor = @sweep(vertices)
-  order = cursor.order()
+  order = visiting_order([self], vertices)
   for at, source in order {
     invariant every x in 0..vertices.size {
       every y in 0..vertices.size {
@@ -68,7 +68,7 @@ pub fn Graph.edges(self) -> List<(V, V)> {
 
   vertices = @vertices()
   var edges = List<(V, V)>(), cursor = @sweep(vertices)
-  order = cursor.order()
+  order = visiting_order([self], vertices)
   for at, source in order {
     invariant cursor.is_settled() and @is_swept_by(cursor, vertices)
     invariant edges.all_distinct(edge => edge)

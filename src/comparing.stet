@@ -52,16 +52,20 @@ fn all_pairs<V: Key + Copy + Owned>(
     every y in vertices { passes(a.is_edge(x, y), b.is_edge(x, y)) }
   }
 
-  sweeps_agree(a.sweep(vertices), b.sweep(vertices), vertices.size, passes)
+  order = visiting_order([a, b], vertices)
+  sweeps_agree(a.sweep(vertices), b.sweep(vertices), order, passes)
 }
 
 // The same test, on the vertices' numbers.
 fn sweeps_agree(
   take a: Sweep,
   take b: Sweep,
-  count: Size,
+  order: [Int],
   passes: pure fn(Bool, Bool) -> Bool,
 ) -> Bool {
+  spec count = order.size
+
+  proved require is_permutation(order, range_list(0, count))
   proved require a.is_settled(), a.targets.is_empty(), a.network.vertex_count == count
   proved require b.is_settled(), b.targets.is_empty(), b.network.vertex_count == count
   proved require passes(false, false)
@@ -70,7 +74,6 @@ fn sweeps_agree(
     every y in 0..count { passes(a.network.has_path(x, y), b.network.has_path(x, y)) }
   }
 
-  order = sweep.visiting_order([a, b], count)
   for at, source in order {
     invariant every y: Int { passes(a.targets.has(y), b.targets.has(y)) }
     invariant every x in order[..at] {

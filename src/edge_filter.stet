@@ -69,7 +69,7 @@ fn Graph.cover_rejected(self, vertices: Set<V>, keep: pure fn(V, V) -> Bool) -> 
   }
 
   var cursor = @sweep(vertices), rejections = List.filled(vertices.size, 0), cover = Set<Int>()
-  order = cursor.order()
+  order = visiting_order([self], vertices)
   for from in order {
     cursor.move_to(from)
     for to in cursor.targets {
@@ -127,7 +127,7 @@ fn Graph.group_kept(
   claim every x in 0..vertices.size { @is_grouped(x, result, vertices, cover, keep) }
 
   var groups = Groups<V>(), cursor = @sweep(vertices)
-  order = cursor.order()
+  order = visiting_order([self], vertices)
   for at, source in order {
     invariant cursor.is_settled() and @is_swept_by(cursor, vertices)
     invariant @has_only_kept(groups, vertices, keep)

@@ -14,12 +14,12 @@ import ./postfix { Operator, Token, Tree, operands_after, pop_operands }
 pub data Network {
   vertex_count: Size,
   links: List<Link> = [],
-  // For a gate, how many mentions of vertices its fan leads to. It's 0 for other nodes.
-  weights: List<Int>,
+  // For each node, whether it's a product's gate.
+  gates: List<Bool>,
 }
 
 // A subexpression. Its exits run from `first_exit` up to the next operand's.
-data Operand { fan: Int, first_exit: Size, size: Int, tree: ProofOnly<Tree<Int>> }
+data Operand { fan: Int, first_exit: Size, tree: ProofOnly<Tree<Int>> }
 
 // A network that's being built. `exits` are the starts and gates that don't yet lead to the gate of
 // an enclosing product.
@@ -46,7 +46,7 @@ pub fn Network.new<V: Key + Copy + Owned>(
   proof if tree.has_no_gaps() { postfix.reads_back([], tree) }
 
   var builder = Builder {
-    network: Network { vertex_count: vertices.size, weights: List.filled(2 * vertices.size, 0) },
+    network: Network { vertex_count: vertices.size, gates: List.filled(2 * vertices.size, false) },
   }
 
   for at, token in tokens {
@@ -78,7 +78,6 @@ fn Builder.add_vertex(edit self, number: Int) {
   @operands.push(Operand {
     fan: @network.vertex_count + number,
     first_exit: @exits.size,
-    size: 1,
     tree: proof_only(:vertex(number)),
   })
 
@@ -136,7 +135,7 @@ fn Network.join(
   }
 
   fan = @add_fan(left.fan, right.fan)
-  Operand { fan, first_exit: left.first_exit, size: left.size + right.size, tree: proof_only(tree) }
+  Operand { fan, first_exit: left.first_exit, tree: proof_only(tree) }
 }
 
 fn Network.add_fan(edit self, left: Int, right: Int) -> Int {
@@ -152,8 +151,8 @@ fn Network.add_fan(edit self, left: Int, right: Int) -> Int {
   }
 
   proof paths_go_forward(self)
-  fan = @weights.size
-  @weights.push(0)
+  fan = @gates.size
+  @gates.push(false)
   @links.push((fan, left))
   @links.push((fan, right))
   fan
@@ -166,8 +165,8 @@ fn Network.add_gate(edit self, exits: [Int], left: Operand, right: Operand) -> I
   claim @adds_paths(old self, :connect, left.tree, right.tree)
 
   proof paths_go_forward(self)
-  gate = @weights.size
-  @weights.push(right.size)
+  gate = @gates.size
+  @gates.push(true)
   @links.push((gate, right.fan))
   for at, exit in exits {
     invariant is_gated(@links, old @links, exits[..at], gate, right.fan)
@@ -201,11 +200,11 @@ pub spec fn Network.paths_from(self, x: Int) -> Int {
 
 // A start counts as a gate, and an end as a fan.
 spec fn Network.is_gate(self, node: Int) -> Bool {
-  0 <= node < @vertex_count or (2 * @vertex_count <= node < @weights.size and @weights[node] > 0)
+  0 <= node < @vertex_count or (2 * @vertex_count <= node < @gates.size and @gates[node])
 }
 
 spec fn Network.is_fan(self, node: Int) -> Bool {
-  @vertex_count <= node < @weights.size and not @is_gate(node)
+  @vertex_count <= node < @gates.size and not @is_gate(node)
 }
 
 // A path goes through newer and newer gates, and then through older and older fans.
@@ -216,5 +215,5 @@ spec fn Network.precedes(self, a: Int, b: Int) -> Bool {
 }
 
 pub spec fn Network.is_ordered(self) -> Bool {
-  @weights.size >= 2 * @vertex_count and every link in @links { @precedes(link.0, link.1) }
+  @gates.size >= 2 * @vertex_count and every link in @links { @precedes(link.0, link.1) }
 }

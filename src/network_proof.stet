@@ -15,7 +15,7 @@ proof fn paths_go_forward(network: Network) {
 }
 
 proof fn path_goes_forward(network: Network, links: [Link], a: Int, b: Int) {
-  require network.weights.size >= 2 * network.vertex_count
+  require network.gates.size >= 2 * network.vertex_count
   require every link in links { network.precedes(link.0, link.1) }
 
   claim if leads(links, a, b) { a == b or network.precedes(a, b) }
@@ -60,7 +60,6 @@ spec fn Network.describes(self, operand: Operand, exits: [Int]) -> Bool {
 
 spec fn Network.has_fan(self, operand: Operand) -> Bool {
   @is_fan(operand.fan)
-    and operand.size > 0
     and every x in 0..@vertex_count { @has_path(operand.fan, x) == operand.tree.is_vertex(x) }
 }
 
@@ -103,7 +102,7 @@ spec fn Builder.is_valid(self) -> Bool {
 spec fn Network.extends(self, earlier: Network) -> Bool {
   @is_ordered()
     and @vertex_count == earlier.vertex_count
-    and earlier.weights.is_prefix_of(@weights)
+    and earlier.gates.is_prefix_of(@gates)
     and every a: Int {
       every b: Int {
         if earlier.is_fan(a) or earlier.is_gate(b) {
@@ -159,7 +158,7 @@ proof fn others_are_kept(before: Builder, after: Builder) {
 
 // A node is lit if it's the source, or a lit node links to it.
 pub spec fn Network.is_lit_from(self, source: Int, lit: [Bool]) -> Bool {
-  lit.size == @weights.size and 0 <= source < lit.size and every node in 0..lit.size {
+  lit.size == @gates.size and 0 <= source < lit.size and every node in 0..lit.size {
     lit[node]
       == (node == source or any link in @links { link.1 == node and lit.get(link.0) == true })
   }

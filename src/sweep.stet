@@ -14,8 +14,6 @@ import ./network { Network, settled_is_reached }
 pub type Sweep {
   pub readonly vertex_count: Size,
   links: graph.Graph,
-  // For a gate, how many mentions of vertices it leads to. It's 0 for other nodes.
-  weights: List<Int>,
   // For each node, how many lit nodes link to it.
   counts: List<Int>,
   source: Int? = none,
@@ -27,7 +25,7 @@ pub type Sweep {
   pub readonly network: ProofOnly<Network>,
 }
   claim @vertex_count == @network.vertex_count and 2 * @vertex_count <= @counts.size
-  claim @counts.size == @network.weights.size and has_links(@links, @network)
+  claim @counts.size == @network.gates.size and has_links(@links, @network)
   claim @pending.is_empty()
   claim every y: Int {
     @targets.has(y) == (0 <= y < @vertex_count and @counts[@vertex_count + y] > 0)
@@ -42,30 +40,20 @@ pub spec fn Sweep.is_settled(self) -> Bool {
     and every node in 0..@counts.size { surplus(@links, @counts, node) == Int(@source == node) }
 }
 
-pub fn Sweep.new(take network: Network) -> Sweep {
-  require 2 * network.vertex_count <= network.weights.size
+pub fn Sweep.new(network: Network) -> Sweep {
+  require 2 * network.vertex_count <= network.gates.size
 
   claim identical(result.network, network) and result.targets.is_empty()
   claim if network.is_ordered() { result.is_settled() }
 
-  built: ProofOnly<Network> = proof_only(network)
-  var weights = take network.weights
-  links = graph.Graph.from_edges(weights.size, network.links)
+  links = graph.Graph.from_edges(network.gates.size, network.links)
     else panic("the network has fewer than 2^32 nodes and links")
-
-  // A gate is made before the one that it leads to.
-  for node in reverse 0..weights.size {
-    if weights[node] > 0 {
-      weights[node] += links.successors(node).sum(next => weights[next])
-    }
-  }
 
   Sweep {
     vertex_count: network.vertex_count,
     links,
-    counts: List.filled(weights.size, 0),
-    weights,
-    network: built,
+    counts: List.filled(network.gates.size, 0),
+    network: proof_only(network),
   }
 }
 
@@ -155,15 +143,14 @@ fn Sweep.spread(edit self, start: Int, change: Int) {
   }
 }
 
-// How many pairs of vertices have a path between them.
-pub fn Sweep.path_count(take self) -> Int {
-  claim if @is_settled() {
+// How many pairs of vertices have a path between them. `order` has each vertex once.
+pub fn Sweep.path_count(take self, order: [Int]) -> Int {
+  claim if @is_settled() and is_permutation(order, range_list(0, @network.vertex_count)) {
     result == range_list(0, @network.vertex_count).sum(x => @network.paths_from(x))
   }
 
   spec network = @network
   spec was_settled = @is_settled()
-  order = @order()
   var count = 0
   for at, source in order {
     invariant if was_settled {
@@ -176,31 +163,4 @@ pub fn Sweep.path_count(take self) -> Int {
   }
 
   count
-}
-
-pub fn Sweep.order(self) -> List<Int> {
-  claim result.all_distinct(x => x) and is_permutation(result, range_list(0, @network.vertex_count))
-  claim every x: Int { result.has(x) == (0 <= x < @network.vertex_count) }
-
-  visiting_order([self], @vertex_count)
-}
-
-// An order of the vertices that keeps these sweeps' moves small, by putting those that share their
-// heaviest gates together. Any order would give the same answers.
-pub fn visiting_order(sweeps: [read Sweep], vertex_count: Size) -> List<Int> {
-  claim is_permutation(result, range_list(0, vertex_count))
-
-  keys = List.filled_by(vertex_count, vertex => {
-    var gates = List<(Int, Int)>()
-    for which, sweep in sweeps {
-      for gate in sweep.links.successors(vertex) { gates.push((which, Int(gate))) }
-    }
-
-    gates.sort_by(((which, gate)) => -sweeps[which].weights[gate])
-    gates
-  })
-
-  var order = List.filled_by(vertex_count, vertex => vertex)
-  order.sort_with((a, b) => keys[a] < keys[b])
-  order
 }

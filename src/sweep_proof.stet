@@ -9,7 +9,7 @@ spec fn link_count(links: graph.Graph, from: Int, to: Int) -> Int {
 }
 
 spec fn has_links(links: graph.Graph, network: Network) -> Bool {
-  links.node_count == network.weights.size and every from: Int {
+  links.node_count == network.gates.size and every from: Int {
     every to: Int {
       (link_count(links, from, to) > 0) == network.links.has((from, to))
     }
@@ -66,7 +66,7 @@ proof fn lit_nodes_are_reached(
   source: Int,
   node: Int,
 ) {
-  require network.is_ordered(), has_links(links, network), counts.size == network.weights.size
+  require network.is_ordered(), has_links(links, network), counts.size == network.gates.size
   require 0 <= source < counts.size, 0 <= node < counts.size
   require every each in 0..counts.size { surplus(links, counts, each) == Int(each == source) }
 
