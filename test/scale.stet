@@ -137,6 +137,31 @@ fn two_overlapping_stages() {
   check("equal stages", () => graph == graph.overlay(Graph.vertex(0)))
 }
 
+// At each level, one task comes before all that's inside it and another comes after.
+fn wrapped(core: Int, depth: Int) -> Graph<Int> {
+  var graph = Graph.vertex(core)
+  for i in 0..depth {
+    inside = graph.overlay(Graph.vertex(3 * i))
+    graph = Graph.vertex(3 * i + 1).connect(inside).connect(Graph.vertex(3 * i + 2))
+  }
+
+  graph
+}
+
+fn factoring_at_every_level() {
+  n = 30_000
+  both = wrapped(-1, n).overlay(wrapped(-2, n))
+  check("two versions simplified", () => both.simplified().size() == 3 * n + 2)
+
+  // This is `a * end + b * (c * end + d * (… * end))`.
+  var branching = Graph.vertex(-1)
+  for i in 0..n {
+    branching = Graph.edge(2 * i, -1).overlay(Graph.vertex(2 * i + 1).connect(branching))
+  }
+
+  check("one end simplified", () => branching.simplified().size() == 2 * n + 1)
+}
+
 // A path is as deep as it's long, and has few enough edges for the calls that visit them all.
 fn a_long_path() {
   n = 200_000
@@ -165,6 +190,7 @@ fn main() {
   deep_nesting()
   a_pair_at_every_level()
   two_overlapping_stages()
+  factoring_at_every_level()
   a_long_path()
   a_million_edges_listed()
 }
