@@ -53,3 +53,26 @@ test "counting and comparing don't take as long as the edges" (pattern: Pattern,
   expect is_quickly_true(() => graph == swapped)
   expect is_quickly_true(() => nested.is_subgraph_of(graph))
 }
+
+// The two have all but their cores in common, so their sum needs just one more entry than either.
+test "two versions of a deep expression are quickly simplified to one" (pattern: Pattern) {
+  set_time_limit(120s)
+  one = nest(pattern, 5000, core: -1).graph
+  both = one.overlay(nest(pattern, 5000, core: -2).graph)
+  expect is_quickly_true(() => both.simplified().size() == one.size() + 1)
+}
+
+test "a deep expression whose branches all end alike is quickly factored" (pattern: Pattern) {
+  set_time_limit(120s)
+  end = Graph<Int>.vertex(-2)
+  var graph = Graph<Int>.edge(-1, -2), factored_size = 2
+  for level in 0..5000 {
+    layer = pattern[level % pattern.size]
+    part = layer.part(2 * level)
+    factored_size += part.size()
+    graph = if layer.is_product { part.connect(graph) } else { graph.overlay(part.connect(end)) }
+  }
+
+  if pattern[0].is_on_left { graph = graph.reversed() }
+  expect is_quickly_true(() => graph.simplified().size() == factored_size)
+}
