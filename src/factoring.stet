@@ -1,15 +1,22 @@
-// Rewrites that factor shared sources out of the products in a sum. The simplifier also applies
-// them to the reversed graph, which factors out shared targets.
+// Rewrites that factor shared neighbors out of the products in a sum. The simplifier also applies
+// `factor_parts` to the reversed graph, which factors out shared targets.
 import ./terms { Id, Product, Terms }
 
-// `a * x + a * y` becomes `a * (x + y)`.
+// `a * x + a * y` becomes `a * (x + y)`, and `a * x + b * x` becomes `(a + b) * x`. It does both at
+// once, or two deep expressions that agree at both ends would take a pass for each level.
 pub fn factor_whole(edit terms: Terms, products: [Product]) -> List<Id> {
-  var rights_of = Map<Id, List<Id>>()
+  var rights_of = Map<Id, List<Id>>(), lefts_of = Map<Id, List<Id>>()
   for product in products {
-    rights_of.get_or_insert(product.left, []).push(product.right)
+    split = terms.split_first(product)
+    rights_of.get_or_insert(split.left, []).push(split.right)
   }
 
-  rights_of.map((left, rights) => terms.product(Product { left, right: terms.sum(rights) }))
+  for left, rights in rights_of {
+    split = terms.split_last(Product { left, right: terms.sum(rights) })
+    lefts_of.get_or_insert(split.right, []).push(split.left)
+  }
+
+  lefts_of.map((right, lefts) => terms.product(Product { left: terms.sum(lefts), right }))
 }
 
 // A product, and the summands of its left operand that some other product has there too.

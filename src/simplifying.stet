@@ -25,10 +25,15 @@ pub fn Graph.simplified(self) -> Graph<V> {
   best
 }
 
-type Rule = factor_whole | trim_repeats | nest | factor_parts
+// Factoring a sum can let those inside it be factored, or the one around it. A pass in each
+// direction follows either to its end, where one direction alone would take a pass for each level.
+type Rule = factor_inward | factor_outward | trim_repeats | nest | factor_parts
 
 fn Graph.try_rule(edit self, rule: Rule) {
   @accept_if_smaller(@rewritten(rule))
+
+  // These two treat sources and targets alike.
+  if rule is :factor_inward | :factor_outward { return }
   @accept_if_smaller(@reversed().rewritten(rule).reversed())
 }
 
@@ -41,9 +46,10 @@ fn Graph.accept_if_smaller(edit self, take candidate: Graph<V>) {
 // Applies a rule to every sum in the expression.
 fn Graph.rewritten(self, rule: Rule) -> Graph<V> {
   var store = Terms.new(), vertices = Set<V>()
-  root = store.add_graph(self, edit vertices) else return self
+  var root = store.add_graph(self, edit vertices) else return self
+  if rule == :factor_outward { root = store.rewrite_outward(root, factoring.factor_whole) }
   store.to_graph(root, vertices, (edit terms, products) => match rule {
-    :factor_whole => factoring.factor_whole(edit terms, products)
+    :factor_inward | :factor_outward => factoring.factor_whole(edit terms, products)
     :trim_repeats => merging.trim_repeats(edit terms, products)
     :nest => merging.nest(edit terms, products)
     :factor_parts => factoring.factor_parts(edit terms, products)

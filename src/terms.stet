@@ -43,6 +43,42 @@ pub fn Terms.product(edit self, product: Product) -> Id {
   @sizes.position_or_insert(:product(product), @size_of(product))
 }
 
+// The same product, regrouped so that `left` is its first factor.
+pub fn Terms.split_first(edit self, product: Product) -> Product {
+  var first = product.left, rest: List<Id> = [product.right]
+  while @get(first) is :product(inner) {
+    rest.push(inner.right)
+    first = inner.left
+  }
+
+  Product { left: first, right: @balanced_product(rest.reversed()) }
+}
+
+// The same product, regrouped so that `right` is its last factor.
+pub fn Terms.split_last(edit self, product: Product) -> Product {
+  var rest: List<Id> = [product.left], last = product.right
+  while @get(last) is :product(inner) {
+    rest.push(inner.left)
+    last = inner.right
+  }
+
+  Product { left: @balanced_product(rest), right: last }
+}
+
+// Grouping by halves leaves both ends near the top, so the next split is cheap too.
+fn Terms.balanced_product(edit self, factors: [Id]) -> Id {
+  require not factors.is_empty()
+
+  claim terminates
+
+  if factors is [only] { return only }
+  middle = factors.size / 2
+
+  // allow(deep-input): each call has half the factors
+  left = @balanced_product(factors[..middle])
+  @product(Product { left, right: @balanced_product(factors[middle..]) })
+}
+
 pub fn Terms.sum(edit self, parts: [Id]) -> Id {
   require not parts.is_empty()
 
@@ -108,6 +144,29 @@ fn Terms.close_run(edit self, take run: Run) -> Id {
   var right = pop_operand(edit operands)
   for left in reverse operands { right = @product(Product { left, right }) }
   right
+}
+
+// Rewrites each sum once those inside it have been rewritten. A term's parts have lower ids than it
+// does, so they come first.
+pub fn Terms.rewrite_outward(
+  edit self,
+  root: Id,
+  rewrite: fn(edit Terms, [Product]) -> List<Id>,
+) -> Id {
+  var new_ids = List<Id>()
+  for id in 0..=root {
+    new_ids.push(match copy @get(id) {
+      :vertex(_) => id
+      :product(product) =>
+        @product(Product { left: new_ids[product.left], right: new_ids[product.right] })
+      :sum(summands) => {
+        sum = @sum(summands.map(summand => new_ids[summand]))
+        @sum(@rewrite_sum(sum, rewrite))
+      }
+    })
+  }
+
+  new_ids[root]
 }
 
 type Step = write(Id) | join(Operator)
