@@ -52,7 +52,7 @@ Graphs are values, and each edit returns a new one. A graph's `size()` is how ma
 - **`simplified` is the slowest.** It takes about a second to turn a million listed edges into one product, and 15 to 40 seconds for half a million to a million random edges.
 
 ## What's proved
-The proofs are for graphs of Int, and for graphs of Text as far as the demo uses them. They cover the calls that return, and closures that can't panic.
+The proofs are for graphs of Int, and for graphs of Text as far as the demo uses them. Other vertex types are only tested. The proofs cover the calls that return, and closures that can't panic.
 - `overlay`, `connect` and the calls that make a graph give exactly the vertices and edges that they should.
 - `==` is true exactly when two graphs have the same vertices and edges, and `is_subgraph_of` exactly when the second has all of the first's.
 - Connecting distributes over overlaying on both sides, so the two ways of writing it are `==`. The algebra's other laws are in proved.stet.

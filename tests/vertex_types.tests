@@ -1,0 +1,30 @@
+// The proofs are for graphs of Int. Other vertices should behave just as the numbers do.
+import sumgraph { Graph }
+import ./model { Recipe, Vertex }
+
+fn check_like_numbers<V: Key + Copy + Owned>(
+  numbered: Graph<Int>,
+  from: Int,
+  to: Int,
+  name: pure fn(Int) -> V,
+) {
+  graph = numbered.map(name)
+  (a, b) = (name(from), name(to))
+  expect graph.has_edge(a, b) == numbered.has_edge(from, to)
+  expect graph.edge_count() == numbered.edge_count()
+  expect Set.of(graph.edges()) == Set.of(numbered.edges().map(((x, y)) => (name(x), name(y))))
+  expect graph.successors(a) == Set.of(numbered.successors(from).map(name))
+  expect graph.simplified() == graph
+  expect (graph.remove_edge(a, b) == graph) == not numbered.has_edge(from, to)
+  expect graph.contract_edge(a, b) == numbered.contract_edge(from, to).map(name)
+  expect graph.filter_edges((x, y) => x != a or y != b) == graph.remove_edge(a, b)
+}
+
+data Task { name: Text, day: Int }
+
+test "records, lists and optionals work as vertices" (recipe: Recipe, from: Vertex, to: Vertex) {
+  graph = recipe.graph()
+  check_like_numbers<Task>(graph, from, to, n => Task { name: "task {n / 2}", day: n % 2 })
+  check_like_numbers<List<Int>>(graph, from, to, n => List.filled(n, 0))
+  check_like_numbers<Int?>(graph, from, to, n => if n == 0 { none } else { n })
+}
