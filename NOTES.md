@@ -1,6 +1,8 @@
 # Notes
 
 ## Open questions about the spec
+- **Must a dense graph stay compact through many edge edits?** Today only each single edit does. Removing the 1,000 edges into one task of a thousand-by-thousand biclique, one call at a time, leaves a million entries where 2,000 would do. `filter_edges` can also list a dense graph's edges. README.md gives the ways around both. To avoid them, edits would have to split products in place, and their size claims would change.
+- **How short must the simplifier make an expression?** It factors out shared neighbors, and leaves a vertex that's repeated inside one product. A sum of many products over a few vertices can stay far longer than its list of edges. Rebuilding from that list would help there, but means visiting every edge.
 - **Are edges directed?** "Precedes" and "reverses" suggest so, and they are. A vertex can have an edge to itself, and there's at most one edge from one vertex to another.
 - **What is it to substitute or merge an edge?** Substituting one puts a graph in its path, and merging one contracts it, so that its two ends become one vertex.
 - **What does "smaller" measure?** How many times the expression mentions a vertex. There's always one operator fewer than that, so counting operators too would change nothing.
@@ -13,7 +15,7 @@
 4. An edit changes the vertices and edges that I asked it to, and no others.
 5. Simplifying never changes my graph, and only changes its expression to make it smaller.
 6. However deeply my expression is nested, it doesn't overflow the stack.
-7. Editing vertices, or one edge, keeps a dense graph compact, and never lists its edges.
+7. An edit to vertices, or to one edge, keeps a dense graph compact, and never lists its edges.
 
 ## Other rules
 - An edit that names an edge or a vertex that isn't there leaves the graph as it is, and such a vertex has no neighbors.

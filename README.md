@@ -41,15 +41,17 @@ Graphs are values, and each edit returns a new one. A graph's `size()` is how ma
 | Shorten the expression | `simplified` |
 | Read the expression | `size`, `fold`, `"{graph}"` |
 
-`simplified` factors out shared neighbors (`a * x + a * y` becomes `a * (x + y)`), even if only some are shared. It also drops repeats, and nests products (`a * (b + c) + b * c` becomes `a * b * c`). It accepts a rewrite only if the expression gets smaller. The result isn't always the smallest possible.
+`simplified` factors out shared neighbors (`a * x + a * y` becomes `a * (x + y)`), even if only some are shared. It also drops repeats from a sum, and nests products (`a * (b + c) + b * c` becomes `a * b * c`). It accepts a rewrite only if the expression gets smaller. The result can be far from the smallest possible. For example, `a * a * a` stays as it is, and so does a clique whose vertices have been merged.
 
 ## What things cost
 - **Most calls read the whole expression** once or a few times, whatever the number of edges. That includes `has_edge`, so to go through a large graph's edges, use `each_edge`.
 - **Building a graph a piece at a time is cheap,** as in `graph = graph.overlay(piece)`, and there's no limit on nesting.
 - **`==`, `is_subgraph_of` and `edge_count` don't list edges,** and their memory follows the size. They handle ten billion edges in under a second, however the expression is nested. They're slower if the same vertices are in several large products in unrelated orders: two cliques of the same 200,000 vertices, one of them shuffled, take 3 to 8 seconds. With many such products, the time can approach the size times the number of vertices.
 - **`each_edge`, `edges` and `filter_edges` visit every edge.**
-- **Removing edges can make an expression larger,** since the other edges of one end are written out again. Call `simplified` after many such edits.
-- **`simplified` is the slowest.** It takes about a second to turn a million listed edges into one product, and 15 to 40 seconds for half a million to a million random edges.
+- **Each edit to one edge writes out all the other edges of its source,** and that adds up. Remove an edge from each source of a thousand-by-thousand biclique, and you have a million entries, after about a minute. So remove many edges with one `filter_edges`, or call `simplified` every few edits.
+- **`filter_edges` stays compact if few vertices lose edges, or if they're left with the same targets.** Otherwise its result can be as large as a list of the edges, as when it splits a clique in two. Call `simplified` on that.
+- **`substitute` and `replace_vertex` copy a vertex's graph for each mention of it,** so simplify a list of edges first.
+- **`simplified` is the slowest.** It takes about a second to turn a million listed edges into one product, and 15 to 40 seconds for half a million to a million random edges. If tens of thousands of products share a few dozen vertices, its time grows with the square of their number.
 
 ## What's proved
 The proofs are for graphs of Int, and for graphs of Text as far as the demo uses them. Other vertex types are only tested. The proofs cover the calls that return, and closures that can't panic.
@@ -61,7 +63,7 @@ The proofs are for graphs of Int, and for graphs of Text as far as the demo uses
 - `has_edge` always ends and never panics, and it doesn't call `edges` or `each_edge`.
 - Every call that substitutes, merges, filters or reverses makes the change that was asked for, and no other.
 - `simplified` returns a smaller expression, or the very one that it was given.
-- Edits keep an expression compact, as the table says. A vertex's degree is its number of successors plus its number of predecessors, and is at most twice the size.
+- One edit changes the size as the table says. A run of edits can still make a dense graph large. A vertex's degree is its number of successors plus its number of predecessors, and is at most twice the size.
 
 | After | The size is |
 |-|-|
@@ -75,7 +77,7 @@ The proofs are for graphs of Int, and for graphs of Text as far as the demo uses
 **Checked on every call:** that `simplified` keeps the graph. It compares its result with the original by the proved `==`, and would panic if they differed, so it can't return another graph. That its rules never cause that panic is only tested, a rule at a time.
 
 **Only tested:**
-- **Time and memory,** and so that an edge test never expands the graph. A test runs `has_edge` on 400 million edges under limits on both. test/scale.stet does so for queries and edits on ten billion edges, and names the check that goes over.
+- **Time and memory,** and so that an edge test never expands the graph. A test runs `has_edge` on 400 million edges under limits on both. test/scale.stet does so for queries and edits on ten billion edges, and names the check that goes over. tests/costs.tests limits the time to count, compare and simplify deep expressions of generated shapes.
 - **That nesting doesn't overflow the stack,** apart from `has_edge`. The same script runs expressions nested 200,000 deep.
 - **That the other calls end without a panic.**
 - **`fold`,** against a model that lists every edge. The proved calls are tested against that model too.
