@@ -25,3 +25,19 @@ test "each rule keeps a sum of overlapping products" (seed: u32) {
   check_rules(graph.reversed(), 16)
   expect observe(graph.simplified(), 16) == observe(graph, 16)
 }
+
+test "a sum is taken apart however it's grouped, but not inside a product" {
+  graph = Graph<Int>.vertex(1)
+    .overlay(Graph.biclique([2, 3], [4]).overlay(Graph<Int>.vertex(5)))
+    .overlay(Graph<Int>.edge(6, 7))
+
+  expect graph.summands().map(summand => "{summand}") == ["6 * 7", "5", "(2 + 3) * 4", "1"]
+  (products, alone) = graph.partition(summand => summand.size() > 1)
+  expect "{products}" == "(2 + 3) * 4 + 6 * 7"
+  expect "{alone}" == "1 + 5"
+}
+
+test "the summands add up to the expression that they came from" (recipe: Recipe) {
+  (chosen, others) = recipe.graph().partition(_ => true)
+  expect "{chosen}" == "{recipe.graph()}" and others.is_empty()
+}

@@ -38,6 +38,38 @@ pub fn concatenate<T>(take front: Deque<T>, take back: Deque<T>) -> Deque<T> {
   }
 }
 
+// Finds the first token of the operand whose tokens stop at `end`.
+pub fn operand_start<V>(tokens: Deque<Token<V>>, end: Size, operand: ProofOnly<Tree<V>>) -> Int {
+  require end <= tokens.size
+
+  spec first = end - operand.tokens().size
+  spec is_there =
+    operand.has_no_gaps() and first >= 0 and identical(tokens.items()[first..end], operand.tokens())
+
+  claim if is_there { result == first }
+
+  var start = Int(end), missing = 1
+  spec var unread: [Tree<V>] = [operand]
+  while missing > 0 {
+    invariant if is_there {
+      missing == unread.size
+        and first <= start <= end
+        and identical(tokens.items()[first..start], written(unread))
+        and every tree in unread { tree.has_no_gaps() }
+    }
+
+    start -= 1
+    missing += if tokens[start] is :vertex(_) { -1 } else { 1 }
+    spec unread = if unread.last() is some(last) {
+      unread[..unread.size - 1] + last.operands()
+    } else {
+      unread
+    }
+  }
+
+  start
+}
+
 // The rest of this file says what the tokens mean. It's only for proofs, and is never compiled.
 
 pub spec type Tree<V> = empty | vertex(V) | join(Operator, Tree<V>, Tree<V>)
@@ -103,6 +135,17 @@ pub spec fn Tree.tokens(self) -> [Token<V>] {
     :vertex(vertex) => [Token<V>.vertex(vertex)]
     :join(operator, left, right) => left.tokens() + right.tokens() + [Token<V>.join(operator)]
   }
+}
+
+pub spec fn Tree.operands(self) -> [Tree<V>] {
+  :join(_, left, right) = self else return []
+  [left, right]
+}
+
+// The tokens of several trees, one after another.
+pub spec fn written<V>(trees: [Tree<V>]) -> [Token<V>] {
+  last = trees.last() else return []
+  written(trees[..trees.size - 1]) + last.tokens()
 }
 
 // The subexpressions that a loop's stack stands for, once it has read these tokens.

@@ -1,0 +1,109 @@
+// A graph's summands are the products and lone vertices that its outermost sum is made of.
+
+part of sumgraph
+
+// The sum of the summands that pass the test, and the sum of the others.
+fn Graph.partition(self, passes: pure fn(Graph<V>) -> Bool) -> (Graph<V>, Graph<V>) {
+  claim result.0.size() + result.1.size() == @size()
+  claim @is_overlay_of(result.0, result.1)
+  claim every x: V {
+    every y: V {
+      if result.1.is_edge(x, y) {
+        any summand: Graph<V> { summand.is_edge(x, y) and not passes(summand) }
+      }
+    }
+  }
+
+  var chosen = Graph<V>.empty(), others = Graph<V>.empty()
+  summands = @summands()
+  spec all = summands
+  for at, summand in take summands {
+    invariant chosen.size() + others.size() == all[..at].sum(each => each.tree.size())
+    invariant every x: V {
+      (chosen.is_vertex(x) or others.is_vertex(x)) == any each in all[..at] { each.is_vertex(x) }
+    }
+
+    invariant every x: V {
+      every y: V {
+        (chosen.is_edge(x, y) or others.is_edge(x, y))
+          == any each in all[..at] { each.is_edge(x, y) }
+      }
+    }
+
+    invariant every x: V {
+      every y: V {
+        if others.is_edge(x, y) {
+          any each: Graph<V> { each.is_edge(x, y) and not passes(each) }
+        }
+      }
+    }
+
+    if passes(summand) {
+      chosen = summand.overlay(chosen)
+    } else {
+      others = summand.overlay(others)
+    }
+  }
+
+  (chosen, others)
+}
+
+spec fn Graph.is_overlay_of(self, a: Graph<V>, b: Graph<V>) -> Bool {
+  (every x: V { @is_vertex(x) == (a.is_vertex(x) or b.is_vertex(x)) }) and every x: V {
+    every y: V { @is_edge(x, y) == (a.is_edge(x, y) or b.is_edge(x, y)) }
+  }
+}
+
+// From last to first. Reading backward meets each operator before its operands, so a product's
+// tokens can be copied whole.
+fn Graph.summands(self) -> List<Graph<V>> {
+  claim result.sum(each => each.tree.size()) == @size()
+  claim every x: V {
+    @is_vertex(x) == any each in result { each.is_vertex(x) }
+  }
+
+  claim every x: V {
+    every y: V {
+      @is_edge(x, y) == any each in result { each.is_edge(x, y) }
+    }
+  }
+
+  var summands = List<Graph<V>>(), end = @tokens.size
+  if @is_empty() { return summands }
+
+  spec var unread: [Tree<V>] = [@tree]
+  while end > 0 {
+    invariant 0 <= end <= @tokens.size
+      and identical(@tokens.items()[..end], postfix.written(unread))
+    invariant every tree in unread { tree.has_no_gaps() }
+    invariant summands.sum(each => each.tree.size()) + unread.sum(tree => tree.size()) == @size()
+    invariant every x: V {
+      @is_vertex(x)
+        == ((any each in summands { each.is_vertex(x) })
+          or any tree in unread { tree.is_vertex(x) })
+    }
+
+    invariant every x: V {
+      every y: V {
+        @is_edge(x, y)
+          == ((any each in summands { each.is_edge(x, y) })
+            or any tree in unread { tree.is_edge(x, y) })
+      }
+    }
+
+    spec last = unread[unread.size - 1]
+    spec earlier = unread[..unread.size - 1]
+    if @tokens[end - 1] is :join(:overlay) {
+      spec unread = earlier + last.operands()
+      end -= 1
+    } else {
+      start = postfix.operand_start(@tokens, end, proof_only(last))
+      tokens = Deque.of(List.filled_by(end - start, i => copy @tokens[start + i]))
+      summands.push(Graph { tokens, tree: proof_only(last) })
+      spec unread = earlier
+      end = start
+    }
+  }
+
+  summands
+}
