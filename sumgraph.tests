@@ -41,3 +41,19 @@ test "the summands add up to the expression that they came from" (recipe: Recipe
   (chosen, others) = recipe.graph().partition(_ => true)
   expect "{chosen}" == "{recipe.graph()}" and others.is_empty()
 }
+
+test "a biclique is split across its longer side" {
+  wide = Graph.biclique([1, 2], [3, 4, 5, 6])
+  expect "{wide.split()}" == "(1 + 2) * (5 + 6) + (1 + 2) * (3 + 4)"
+  expect "{wide.reversed().split()}" == "(5 + 6) * (1 + 2) + (3 + 4) * (1 + 2)"
+}
+
+test "only the largest product is split" {
+  graph = Graph.clique([7, 8, 9]).overlay(Graph.clique([1, 2, 3, 4, 5, 6]))
+  expect "{graph.split()}" == "7 * 8 * 9 + 3 * 4 * 5 * 6 + 1 * 2 * (3 + 4 + 5 + 6)"
+  expect "{Graph.of_vertices([1, 2, 3]).split()}" == "1 + 2 + 3"
+}
+
+test "splitting keeps the graph" (recipe: Recipe) {
+  expect observe(recipe.graph().split()) == recipe.model()
+}

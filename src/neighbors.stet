@@ -5,6 +5,7 @@ part of sumgraph
 // In the order that the expression first mentions them.
 pub fn Graph.vertices(self) -> Set<V> {
   claim every x: V { result.has(x) == @is_vertex(x) } by { postfix.mentions_its_vertices(@tree, x) }
+  claim result.size <= @size() by { postfix.vertices_are_within_size(@tree, result) }
 
   var vertices = Set<V>()
   for at, token in @tokens {

@@ -193,3 +193,22 @@ pub proof fn operands_are_ready<V>(before: [Token<V>], tree: Tree<V>, at: Int) {
 pub proof fn mentions_its_vertices<V: Equal>(tree: Tree<V>, x: V) {
   claim tree.is_vertex(x) == any token in tree.tokens() { token is :vertex(each) and each == x }
 }
+
+spec fn Tree.mentions<V: Equal>(self) -> [V] {
+  claim result.size == @size()
+  claim every x: V { result.has(x) == @is_vertex(x) }
+
+  match self {
+    :empty => []
+    :vertex(vertex) => [vertex]
+    :join(_, left, right) => left.mentions() + right.mentions()
+  }
+}
+
+pub proof fn vertices_are_within_size<V: Key + Copy>(tree: Tree<V>, vertices: Set<V>) {
+  require every x: V { not vertices.has(x) or tree.is_vertex(x) }
+
+  claim vertices.size <= tree.size()
+
+  pigeonhole(vertices.keys(), x => x, tree.mentions())
+}
