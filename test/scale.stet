@@ -184,6 +184,62 @@ fn a_million_edges_listed() {
   )
 }
 
+fn thousand_before_thousand() -> Graph<Int> {
+  Graph.biclique(numbers(0, 1000), numbers(1000, 1000))
+}
+
+// Makes a thousand edits, or returns none as soon as one takes the size over the limit.
+fn edited_within(limit: Int, step: fn(Graph<Int>, Int) -> Graph<Int>) -> Graph<Int>? {
+  var graph = thousand_before_thousand()
+  for i in 0..1000 {
+    graph = step(graph, i)
+    if graph.size() > limit { return none }
+  }
+
+  graph
+}
+
+fn diagonal_removed() -> Graph<Int>? {
+  edited_within(100_000, (graph, i) => graph.remove_edge(i, 1000 + i))
+}
+
+fn scattered_removed() -> Graph<Int>? {
+  edited_within(200_000, (graph, i) => graph.remove_edge(i, 1000 + (37 * i) % 1000))
+}
+
+fn a_thousand_exceptions_in_turn() {
+  check("removing one task's edges in", () => {
+    fewer = edited_within(25_000, (graph, i) => graph.remove_edge(i, 1000)) else return false
+    fewer.vertices().size == 2000
+      and fewer.edge_count() == 999_000
+      and fewer.predecessors(1000).is_empty()
+  })
+
+  check("removing one task's edges out", () => {
+    fewer = edited_within(25_000, (graph, i) => graph.remove_edge(0, 1000 + i)) else return false
+    fewer.vertices().size == 2000
+      and fewer.edge_count() == 999_000
+      and fewer.successors(0).is_empty()
+  })
+
+  check("removing the diagonal", () => {
+    fewer = diagonal_removed() else return false
+    fewer.edge_count() == 999_000 and fewer.has_edge(5, 1006) and not fewer.has_edge(5, 1005)
+  })
+
+  check("removing scattered edges", () => {
+    fewer = scattered_removed() else return false
+    fewer.edge_count() == 999_000 and fewer.has_edge(30, 1030) and not fewer.has_edge(30, 1110)
+  })
+
+  check("reversing the diagonal", () => {
+    turned = edited_within(100_000, (graph, i) => graph.reverse_edge(i, 1000 + i)) else return false
+    turned.edge_count() == 1_000_000
+      and turned.successors(1005).keys() == [5]
+      and not turned.has_edge(5, 1005)
+  })
+}
+
 fn main() {
   ten_billion_edges()
   cliques_grouped_both_ways()
@@ -193,4 +249,5 @@ fn main() {
   factoring_at_every_level()
   a_long_path()
   a_million_edges_listed()
+  a_thousand_exceptions_in_turn()
 }
