@@ -1,0 +1,89 @@
+// Draws dense graphs and exceptions to them, and checks that the size follows the exceptions and
+// not the edges.
+import random
+import sumgraph { Graph }
+
+const vertex_count = 600
+
+// A layer puts some lone vertices on one side of the expression so far.
+data Layer { is_product: Bool, is_on_left: Bool }
+type Pattern = List<Layer> where it.size <= 3
+
+// Wide layers make a biclique, and narrow ones a clique or a deeply nested product.
+table Width | vertices: Int {
+  wide      | 300
+  medium    | 60
+  narrow    | 1
+}
+
+data Shape { pattern: Pattern, width: Width, has_repeats: Bool }
+
+fn Shape.graph(self) -> Graph<Int> {
+  var layers = copy @pattern
+  layers.insert(0, Layer { is_product: true, is_on_left: false })
+  width = @width.vertices
+  var graph = Graph.of_vertices(List.filled_by(width, i => i))
+  for level in 1..vertex_count / width {
+    layer = layers[(level - 1) % layers.size]
+    part = Graph.of_vertices(List.filled_by(width, i => level * width + i))
+    (left, right) = if layer.is_on_left { (part, graph) } else { (graph, part) }
+    graph = if layer.is_product { left.connect(right) } else { left.overlay(right) }
+  }
+
+  if @has_repeats { graph.map(vertex => vertex % (vertex_count * 2 / 3)) } else { graph }
+}
+
+type Spread = scattered | in_step | few_sources | few_targets
+
+// Up to this many of the graph's edges.
+fn Spread.edges(self, graph: Graph<Int>, count: Int, seed: u32) -> List<(Int, Int)> {
+  var rng = random.new(seed), edges = List<(Int, Int)>()
+  for i in 0..count {
+    vertex = match self {
+      :scattered => rng.below(vertex_count / 2)
+      :in_step => i
+      :few_sources => i % 3
+      :few_targets => vertex_count / 2 + i % 3
+    }
+
+    others = if self == :few_targets {
+      graph.predecessors(vertex)
+    } else {
+      graph.successors(vertex)
+    }
+
+    if others.is_empty() { continue }
+    other = others.key_at(if self == :in_step { i % others.size } else { rng.below(others.size) })
+    edges.push(if self == :few_targets { (other, vertex) } else { (vertex, other) })
+  }
+
+  edges
+}
+
+// README.md tells users to expect this.
+fn is_compact(graph: Graph<Int>, exception_count: Int) -> Bool {
+  F64(graph.size()) <= F64(vertex_count) * (1.0 + 3.0 * F64(exception_count).sqrt())
+}
+
+type Edit = remove | reverse | replace | contract
+
+test "a run of edits to edges keeps a dense graph compact" (
+  shape: Shape,
+  spread: Spread,
+  change: Edit,
+  seed: u32,
+) {
+  set_time_limit(120s)
+  var graph = shape.graph()
+  edges = spread.edges(graph, 120, seed)
+  for at, (from, to) in edges {
+    graph = match change {
+      :remove => graph.remove_edge(from, to)
+      :reverse => graph.reverse_edge(from, to)
+      :replace => graph.replace_edge(from, to, Graph<Int>.vertex(-1 - at))
+      :contract => graph.contract_edge(from, to)
+    }
+
+    expect is_compact(graph, at + 1)
+  }
+}
