@@ -48,10 +48,22 @@ Graphs are values, and each edit returns a new one. A graph's `size()` is how ma
 - **Building a graph a piece at a time is cheap,** as in `graph = graph.overlay(piece)`, and there's no limit on nesting.
 - **`==`, `is_subgraph_of` and `edge_count` don't list edges,** and their memory follows the size. They handle ten billion edges in under a second, however the expression is nested. They're slower if the same vertices are in several large products in unrelated orders: two cliques of the same 200,000 vertices, one of them shuffled, take 3 to 8 seconds. With many such products, the time can approach the size times the number of vertices.
 - **`each_edge`, `edges` and `filter_edges` visit every edge.**
-- **Each edit to one edge writes out all the other edges of its source,** and that adds up. Remove an edge from each source of a thousand-by-thousand biclique, and you have a million entries, after about a minute. So remove many edges with one `filter_edges`, or call `simplified` every few edits.
+- **An edit to one edge reads the whole expression,** and only rewrites the products that have that edge. A thousand edits to a thousand-by-thousand biclique take a few seconds at most.
 - **`filter_edges` stays compact if few vertices lose edges, or if they're left with the same targets.** Otherwise its result can be as large as a list of the edges, as when it splits a clique in two. Call `simplified` on that.
 - **`substitute` and `replace_vertex` copy a vertex's graph for each mention of it,** so simplify a list of edges first.
 - **`simplified` is the slowest.** It takes about a second to turn a million listed edges into one product, and 15 to 40 seconds for half a million to a million random edges. If tens of thousands of products share a few dozen vertices, its time grows with the square of their number.
+
+## Exceptions to a dense graph
+Edits to edges split a product into smaller ones around the exceptions, so there's no need to call `simplified`. Each exception costs less than those before it. After k scattered ones, expect the size to have grown by up to about 3√k times what you began with, and by much less if they follow a pattern. That goes for cliques and nested products too. If the expression makes an edge several times over, count each of them. Here's a thousand-by-thousand biclique, which begins with 2,000 entries:
+
+| Without | Entries, removing them one at a time |
+|-|-|
+| One edge | 3,700 |
+| The 1,000 edges into one vertex, or out of one | under 6,000 |
+| An edge from each source, to the targets in order | 40,000 |
+| 1,000 scattered edges | 105,000 |
+
+Once scattered exceptions are about a tenth of the edges, the expression is no longer much shorter than a list of them.
 
 ## What's proved
 The proofs are for graphs of Int, and for graphs of Text as far as the demo uses them. Other vertex types are only tested. The proofs cover the calls that return, and closures that can't panic.
@@ -63,21 +75,22 @@ The proofs are for graphs of Int, and for graphs of Text as far as the demo uses
 - `has_edge` always ends and never panics, and it doesn't call `edges` or `each_edge`.
 - Every call that substitutes, merges, filters or reverses makes the change that was asked for, and no other.
 - `simplified` returns a smaller expression, or the very one that it was given.
-- One edit changes the size as the table says. A run of edits can still make a dense graph large. A vertex's degree is its number of successors plus its number of predecessors, and is at most twice the size.
+- One edit changes the size as the table says. A vertex's degree is its number of successors plus its number of predecessors, and is at most twice the size.
 
 | After | The size is |
 |-|-|
 | `map`, `merge_vertices`, `reversed` | the same |
 | `filter_vertices`, `remove_vertex` | no larger |
 | `substitute`, `replace_vertex` | what it is with each mention of a vertex replaced by that vertex's graph |
-| `remove_edge`, `contract_edge` | larger by at most the degree of the edge's source |
-| `reverse_edge` | larger by at most that degree, plus 2 |
-| `replace_edge` | larger by at most that degree, plus 2, plus twice the size of the new graph |
+| `remove_edge`, `contract_edge` | at most four times what it was |
+| `reverse_edge` | at most four times what it was, plus 2 |
+| `replace_edge` | at most four times what it was, plus 2, plus twice the size of the new graph |
 
 **Checked on every call:** that `simplified` keeps the graph. It compares its result with the original by the proved `==`, and would panic if they differed, so it can't return another graph. That its rules never cause that panic is only tested, a rule at a time.
 
 **Only tested:**
 - **Time and memory,** and so that an edge test never expands the graph. A test runs `has_edge` on 400 million edges under limits on both. test/scale.stet does so for queries and edits on ten billion edges, and names the check that goes over. tests/costs.tests limits the time to count, compare and simplify deep expressions of generated shapes.
+- **That a dense graph stays compact through many exceptions.** The proved limits are for one edit. tests/compactness.tests holds generated shapes and runs of edits to the 3√k above.
 - **That nesting doesn't overflow the stack,** apart from `has_edge`. The same script runs expressions nested 200,000 deep.
 - **That the other calls end without a panic.**
 - **`fold`,** against a model that lists every edge. The proved calls are tested against that model too.

@@ -106,6 +106,13 @@ pub fn Graph.has_vertex(self, vertex: V) -> Bool {
   @tokens.any(token => token is :vertex(each) and each == vertex)
 }
 
+fn Graph.count_mentions(self, vertex: V) -> Int {
+  claim result == @mentions_of(vertex)
+
+  proof postfix.mentions_are_counted(@tree, vertex)
+  @tokens.count(token => token is :vertex(each) and each == vertex)
+}
+
 // Which ends of an edge a subexpression has.
 data Ends { has_from: Bool, has_to: Bool }
 

@@ -6,7 +6,7 @@ test "the demo prints its plan" {
   expect stdout.out.utf8_lossy().lines() == [
     "1002000 edges, written with 2001 entries",
     "build 7 precedes check 9: true",
-    "without that edge: 1001999 edges, 3001 entries",
+    "without that edge: 1001999 edges, 3668 entries",
     "in outline: build * check * ship",
     "with shipping in two steps: build * check * sign * upload",
     "wash * cook + chop * cook + wash * eat + chop * eat + cook * eat",

@@ -194,6 +194,10 @@ pub proof fn mentions_its_vertices<V: Equal>(tree: Tree<V>, x: V) {
   claim tree.is_vertex(x) == any token in tree.tokens() { token is :vertex(each) and each == x }
 }
 
+pub proof fn mentions_are_counted<V: Equal>(tree: Tree<V>, x: V) {
+  claim tree.mentions_of(x) == tree.tokens().count(token => token is :vertex(each) and each == x)
+}
+
 spec fn Tree.mentions<V: Equal>(self) -> [V] {
   claim result.size == @size()
   claim every x: V { result.has(x) == @is_vertex(x) }

@@ -28,9 +28,12 @@ fn ten_billion_edges() {
   check("equal when split", () => split(graph, n) == graph)
   check("simplified", () => split(graph, n).simplified().size() == 2 * n)
 
+  // An edit splits the sources, and writes out the edges that two thirds of them have to one
+  // target.
+  removed_size = 3 * n + 2 * n / 3
   check("remove_edge", () => {
     fewer = graph.remove_edge(n / 2, n + 7)
-    fewer.size() < 3 * n and fewer.edge_count() == n * n - 1
+    fewer.size() == removed_size and fewer.edge_count() == n * n - 1
   })
 
   check("one edge apart", () => {
@@ -40,7 +43,7 @@ fn ten_billion_edges() {
 
   check("reverse_edge", () => {
     turned = graph.reverse_edge(5, n + 7)
-    turned.size() == 3 * n + 1
+    turned.size() == removed_size + 2
       and turned.edge_count() == n * n
       and turned.has_edge(n + 7, 5)
       and not turned.has_edge(5, n + 7)
@@ -48,12 +51,12 @@ fn ten_billion_edges() {
 
   check("replace_edge", () => {
     longer = graph.replace_edge(5, n + 7, Graph.biclique(numbers(2 * n, n), numbers(3 * n, n)))
-    longer.size() == 7 * n + 1 and longer.edge_count() == 2 * n * n - 1 + 4 * n
+    longer.size() == removed_size + 4 * n + 2 and longer.edge_count() == 2 * n * n - 1 + 4 * n
   })
 
   check("contract_edge", () => {
     merged = graph.contract_edge(5, n + 7)
-    merged.size() == 3 * n - 1
+    merged.size() == removed_size
       and merged.edge_count() == n * n - 1
       and merged.predecessors(5).size == n - 1
   })
@@ -99,14 +102,16 @@ fn deep_nesting() {
   check("deep text", () => "{graph}".ends_with(") * {2 * n - 1}"))
   check("deep simplified", () => graph.overlay(graph.remove_vertex(0)).simplified().size() == 2 * n)
 
+  // An edit splits off the innermost third, and writes out one vertex's edges.
+  removed_size = 3 * n + 2 * n / 3
   check("deep reverse_edge", () => {
     turned = graph.reverse_edge(0, 1)
-    turned.size() == 3 * n + 1 and turned.reverse_edge(1, 0) == graph
+    turned.size() == removed_size + 2 and turned.reverse_edge(1, 0) == graph
   })
 
   check("deep replace_edge", () => {
     longer = graph.replace_edge(0, 1, Graph.vertex(-1))
-    longer.size() == 3 * n + 3 and longer.edge_count() == n * n + 1
+    longer.size() == removed_size + 4 and longer.edge_count() == n * n + 1
   })
 
   check("deep replace_vertex", () => {
@@ -240,6 +245,22 @@ fn a_thousand_exceptions_in_turn() {
   })
 }
 
+// A vertex that others are merged into is mentioned all through the expression.
+fn exceptions_at_a_merged_vertex() {
+  clique = Graph.clique(numbers(0, 2000))
+  check("contracting many edges into one vertex", () => {
+    var graph = copy clique
+    for i in 1..=500 { graph = graph.contract_edge(0, 737 * i % 2000) }
+    graph.vertices().size == 1500 and graph.size() <= 25_000
+  })
+
+  check("removing a merged vertex's edges", () => {
+    var graph = clique.merge_vertices(v => v % 10 == 0, into: 0)
+    for i in 0..2000 { graph = graph.remove_edge(0, 737 * i % 2000) }
+    graph.successors(0).is_empty() and graph.size() <= 25_000
+  })
+}
+
 fn main() {
   ten_billion_edges()
   cliques_grouped_both_ways()
@@ -250,4 +271,5 @@ fn main() {
   a_long_path()
   a_million_edges_listed()
   a_thousand_exceptions_in_turn()
+  exceptions_at_a_merged_vertex()
 }

@@ -60,9 +60,10 @@ fn Spread.edges(self, graph: Graph<Int>, count: Int, seed: u32) -> List<(Int, In
   edges
 }
 
-// README.md tells users to expect this.
-fn is_compact(graph: Graph<Int>, exception_count: Int) -> Bool {
-  F64(graph.size()) <= F64(vertex_count) * (1.0 + 3.0 * F64(exception_count).sqrt())
+// README.md tells users to expect this. An edge that the expression makes twice counts twice.
+fn Shape.allows(self, graph: Graph<Int>, exception_count: Int) -> Bool {
+  count = if @has_repeats { 2 * exception_count } else { exception_count }
+  F64(graph.size()) <= F64(vertex_count) * (1.0 + 3.0 * F64(count).sqrt())
 }
 
 type Edit = remove | reverse | replace | contract
@@ -84,6 +85,6 @@ test "a run of edits to edges keeps a dense graph compact" (
       :contract => graph.contract_edge(from, to)
     }
 
-    expect is_compact(graph, at + 1)
+    expect shape.allows(graph, at + 1)
   }
 }

@@ -37,6 +37,21 @@ test "each edit to one edge agrees with the model" (recipe: Recipe, between: Rec
   }
 }
 
+// A recipe has too few vertices for an edit to split a product.
+test "removing all of a dense graph's edges in turn agrees with the model" (seed: u32) {
+  var rng = random.new(seed)
+  (left, left_model) = random_graph(edit rng, 10 + rng.below(10), 40)
+  (right, right_model) = random_graph(edit rng, 10 + rng.below(10), 40)
+  var graph = left.connect(right), model = left_model.connect(right_model)
+  var edges = model.edges.keys()
+  rng.shuffle(edit edges)
+  for (from, to) in edges {
+    graph = graph.remove_edge(from, to)
+    model.edges.swap_remove((from, to))
+    expect Model { vertices: graph.vertices(), edges: Set.of(graph.edges()) } == model
+  }
+}
+
 test "editing an edge that isn't there changes nothing" (recipe: Recipe, from: Vertex, to: Vertex) {
   graph = recipe.graph()
   if recipe.model().edges.has((from, to)) { return }
@@ -48,17 +63,21 @@ test "editing an edge that isn't there changes nothing" (recipe: Recipe, from: V
 
 test "removing many edges from one vertex doesn't pile up its neighbors" {
   var graph = hundred_before_hundred()
-  for to in 100..150 { graph = graph.remove_edge(0, to) }
-  expect graph.size() == 99 + 100 + 1 + 50
+  for to in 100..200 {
+    graph = graph.remove_edge(0, to)
+    expect graph.size() <= 3 * 200
+  }
 }
 
 fn hundred_before_hundred() -> Graph<Int> {
   Graph.biclique(List.filled_by(100, i => i), List.filled_by(100, i => 100 + i))
 }
 
-test "an edit to one edge of a dense graph only writes out its source's other edges" {
+test "an edit to one edge of a dense graph splits it once, and writes out one end's edges" {
   graph = hundred_before_hundred()
-  rest = 99 + 100 + 1 + 99
+
+  // 67 of the sources are split off, and the other 66 of those keep an edge to 100.
+  rest = (33 + 100) + (67 + 99) + (66 + 1)
   expect graph.remove_edge(0, 100).size() == rest
   expect graph.contract_edge(0, 100).size() == rest
   expect graph.reverse_edge(0, 100).size() == rest + 2
@@ -73,7 +92,7 @@ test "turning an edge back and forth doesn't keep growing the expression" {
   }
 
   expect graph == hundred_before_hundred()
-  expect sizes == List.filled(20, 99 + 99 + 100 + 100 + 2)
+  expect sizes == List.filled(20, hundred_before_hundred().remove_edge(0, 100).size() + 2)
 }
 
 test "filtering edges agrees with the model" (seed: u32) {
