@@ -245,6 +245,26 @@ fn a_thousand_exceptions_in_turn() {
   })
 }
 
+fn exceptions_all_at_once() {
+  graph = thousand_before_thousand()
+  check("filtering out the diagonal", () => {
+    fewer = graph.filter_edges((from, to) => to != 1000 + from)
+    fewer.size() <= 100_000 and diagonal_removed() is some(removed) and fewer == removed
+  })
+
+  check("filtering out scattered edges", () => {
+    fewer = graph.filter_edges((from, to) => to != 1000 + (37 * from) % 1000)
+    fewer.size() <= 200_000 and scattered_removed() is some(removed) and fewer == removed
+  })
+
+  check("cutting a clique in two", () => {
+    halves = Graph.clique(numbers(0, 2000)).filter_edges((from, to) => (from < 1000) == (to < 1000))
+    halves.size() <= 20_000
+      and halves.edge_count() == 999_000
+      and halves == Graph.clique(numbers(0, 1000)).overlay(Graph.clique(numbers(1000, 1000)))
+  })
+}
+
 // A vertex that others are merged into is mentioned all through the expression.
 fn exceptions_at_a_merged_vertex() {
   clique = Graph.clique(numbers(0, 2000))
@@ -271,5 +291,6 @@ fn main() {
   a_long_path()
   a_million_edges_listed()
   a_thousand_exceptions_in_turn()
+  exceptions_all_at_once()
   exceptions_at_a_merged_vertex()
 }
