@@ -88,3 +88,42 @@ test "a run of edits to edges keeps a dense graph compact" (
     expect shape.allows(graph, at + 1)
   }
 }
+
+table Batch    | edges: Int {
+  single       | 1
+  some_at_once | 8
+  all_at_once  | 120
+}
+
+test "filtering out edges keeps a dense graph compact, in batches of any size" (
+  shape: Shape,
+  spread: Spread,
+  batch: Batch,
+  seed: u32,
+) {
+  set_time_limit(120s)
+  var graph = shape.graph(), count = 0
+  edges = spread.edges(graph, 120, seed)
+  for rejected in edges.chunks(batch.edges) {
+    var lost = List.filled(vertex_count, List<Int>())
+    for (from, to) in rejected { lost[from].push(to) }
+    graph = graph.filter_edges((from, to) => not lost[from].has(to))
+    count += rejected.size
+    expect shape.allows(graph, count)
+  }
+}
+
+type Rule = same_side | same_parity | nearby
+
+// These reject a large share of the edges, but their results are only as large as that of a few
+// dozen scattered exceptions.
+test "a filter with a simple pattern keeps a dense graph compact" (shape: Shape, rule: Rule) {
+  set_time_limit(120s)
+  filtered = shape.graph().filter_edges((from, to) => match rule {
+    :same_side => (from < 250) == (to < 250)
+    :same_parity => from % 2 == to % 2
+    :nearby => (from - to).abs() < 250
+  })
+
+  expect shape.allows(filtered, 50)
+}
