@@ -47,23 +47,24 @@ Graphs are values, and each edit returns a new one. A graph's `size()` is how ma
 - **Most calls read the whole expression** once or a few times, whatever the number of edges. That includes `has_edge`, so to go through a large graph's edges, use `each_edge`.
 - **Building a graph a piece at a time is cheap,** as in `graph = graph.overlay(piece)`, and there's no limit on nesting.
 - **`==`, `is_subgraph_of` and `edge_count` don't list edges,** and their memory follows the size. They handle ten billion edges in under a second, however the expression is nested. They're slower if the same vertices are in several large products in unrelated orders: two cliques of the same 200,000 vertices, one of them shuffled, take 3 to 8 seconds. With many such products, the time can approach the size times the number of vertices.
-- **`each_edge`, `edges` and `filter_edges` visit every edge.**
+- **`each_edge`, `edges` and `filter_edges` visit every edge.** `filter_edges` may ask about one several times, and for each product that makes it. It takes up to about half a second for a million edges, and is slowest if the filter has no pattern.
 - **An edit to one edge reads the whole expression,** and only rewrites the products that have that edge. A thousand edits to a thousand-by-thousand biclique take a few seconds at most.
-- **`filter_edges` stays compact if few vertices lose edges, or if they're left with the same targets.** Otherwise its result can be as large as a list of the edges, as when it splits a clique in two. Call `simplified` on that.
 - **`substitute` and `replace_vertex` copy a vertex's graph for each mention of it,** so simplify a list of edges first.
 - **`simplified` is the slowest.** It takes about a second to turn a million listed edges into one product, and 15 to 40 seconds for half a million to a million random edges. If tens of thousands of products share a few dozen vertices, its time grows with the square of their number.
 
 ## Exceptions to a dense graph
 Edits to edges split a product into smaller ones around the exceptions, so there's no need to call `simplified`. Each exception costs less than those before it. After k scattered ones, expect the size to have grown by up to about 3√k times what you began with, and by much less if they follow a pattern. That goes for cliques and nested products too. If the expression makes an edge several times over, count each of them. Here's a thousand-by-thousand biclique, which begins with 2,000 entries:
 
-| Without | Entries, removing them one at a time |
-|-|-|
-| One edge | 3,700 |
-| The 1,000 edges into one vertex, or out of one | under 6,000 |
-| An edge from each source, to the targets in order | 40,000 |
-| 1,000 scattered edges | 105,000 |
+| Without | Entries, by `remove_edge` | By one `filter_edges` |
+|-|-|-|
+| One edge | 3,700 | 4,000 |
+| The 1,000 edges into one vertex, or out of one | under 6,000 | 2,000 |
+| An edge from each source, to the targets in order | 40,000 | 30,000 |
+| 1,000 scattered edges | 105,000 | 85,000 |
 
-Once scattered exceptions are about a tenth of the edges, the expression is no longer much shorter than a list of them.
+A filter can reject any number of edges and stay compact, if it goes by the order that the vertices are written in, or leaves many sources with the same targets. Cutting a clique of 2,000 in two gives 15,000 entries. These aren't the smallest expressions, and `simplified` may shorten them.
+
+Once scattered exceptions are a few percent of the edges, the expression is no longer much shorter than a list of them. So a filter with no pattern gives a long one.
 
 ## What's proved
 The proofs are for graphs of Int, and for graphs of Text as far as the demo uses them. Other vertex types are only tested. The proofs cover the calls that return, and closures that can't panic.
@@ -90,8 +91,8 @@ The proofs are for graphs of Int, and for graphs of Text as far as the demo uses
 
 **Only tested:**
 - **Time and memory,** and so that an edge test never expands the graph. A test runs `has_edge` on 400 million edges under limits on both. test/scale.stet does so for queries and edits on ten billion edges, and names the check that goes over. tests/costs.tests limits the time to count, compare and simplify deep expressions of generated shapes.
-- **That a dense graph stays compact through many exceptions.** The proved limits are for one edit. tests/compactness.tests holds generated shapes and runs of edits to the 3√k above.
+- **That a dense graph stays compact through many exceptions.** The proved limits are for one edit. tests/compactness.tests holds generated shapes, runs of edits and filters to the 3√k above.
 - **That nesting doesn't overflow the stack,** apart from `has_edge`. The same script runs expressions nested 200,000 deep.
 - **That the other calls end without a panic.**
 - **`fold`,** against a model that lists every edge. The proved calls are tested against that model too.
-- **By examples:** printing, the order of `vertices`, what `simplified` finds, and how compact the result of `filter_edges` is.
+- **By examples:** printing, the order of `vertices`, and what `simplified` finds.

@@ -1,233 +1,131 @@
-// Filtering edges. Vertices go by their positions in `vertices`, as they do in a sweep.
+// Filtering edges. A product that loses some is split until each piece is simple to write.
 
 part of sumgraph
 
 // Keeps the edges that pass the test, and all the vertices. It has to ask about every edge, and may
-// ask more than once, but the expression is only rewritten around the edges that go.
+// ask more than once, but only the products that lose edges are rewritten.
 pub fn Graph.filter_edges(self, keep: pure fn(V, V) -> Bool) -> Graph<V> {
   claim every x: V { result.is_vertex(x) == @is_vertex(x) }
   claim every x: V {
     every y: V { result.is_edge(x, y) == (@is_edge(x, y) and keep(x, y)) }
   }
 
-  vertices = @vertices()
-  cover = @cover_rejected(vertices, keep)
-  if cover.is_empty() { return self }
-
-  // The covering vertices are taken out, and their edges are written again.
-  taken_out = Set<V>.of(cover.map(at => copy vertices.key_at(at)))
-  prove every x in 0..vertices.size { taken_out.has(vertices.key_at(x)) == cover.has(x) }
-  rest = @filter_vertices(vertex => not taken_out.has(vertex))
-  rest.overlay(@kept_around(cover, vertices, keep)).absorb_vertices()
+  (products, others) = @partition(summand => not summand.keeps_all(keep))
+  if products.is_empty() { return self }
+  others.overlay(products.filter_products(keep)).absorb_vertices()
 }
 
-// The covering vertices, and the edges that they keep.
-fn Graph.kept_around(
+spec fn Graph.is_filtered(self, graph: Graph<V>, keep: pure fn(V, V) -> Bool) -> Bool {
+  (every x: V { @is_vertex(x) == graph.is_vertex(x) }) and every x: V {
+    every y: V { @is_edge(x, y) == (graph.is_edge(x, y) and keep(x, y)) }
+  }
+}
+
+// Filters a sum of products that each lose an edge.
+fn Graph.filter_products(self, keep: pure fn(V, V) -> Bool) -> Graph<V> {
+  claim result.is_filtered(self, keep)
+
+  vertices = @vertices()
+  cover = @cover_rejected(vertices, keep)
+  if @regrouped(cover, vertices, keep, limit: @size()) is some(whole) { return whole }
+
+  // A filter that adds to the size splits each product, even if it would add less without that.
+  // Otherwise a run of filters could write out all of a product's edges, a few vertices at a time.
+  @split_each().filter_in_pieces(cover, vertices, keep)
+}
+
+// Splits pieces until each can be filtered. Where products overlap or the filter has no pattern,
+// regrouping the whole can do better. So that's tried each time the pieces have doubled in size,
+// which stops them from growing far beyond it.
+fn Graph.filter_in_pieces(
   self,
   cover: Set<Int>,
   vertices: Set<V>,
   keep: pure fn(V, V) -> Bool,
 ) -> Graph<V> {
-  claim every x: V {
-    if result.is_vertex(x) { vertices.has(x) }
-  }
+  claim if @is_covered(cover, vertices, keep) { result.is_filtered(self, keep) }
 
-  claim every x: V {
-    every y: V {
-      if result.is_edge(x, y) { @is_edge(x, y) and keep(x, y) }
-    }
-  }
-
-  claim every x in 0..vertices.size {
-    if cover.has(x) { result.is_vertex(vertices.key_at(x)) }
-  }
-
-  claim every x in 0..vertices.size {
-    every y in 0..vertices.size {
-      if (cover.has(x) or cover.has(y))
-          and @is_edge(vertices.key_at(x), vertices.key_at(y))
-          and keep(vertices.key_at(x), vertices.key_at(y)) {
-        result.is_edge(vertices.key_at(x), vertices.key_at(y))
-      }
-    }
-  }
-
-  Graph<V>.of_groups(@group_kept(vertices, cover, keep), vertices)
-}
-
-// Some vertices that include an end of every rejected edge. To keep them few, it takes the end that
-// has more rejected edges.
-fn Graph.cover_rejected(self, vertices: Set<V>, keep: pure fn(V, V) -> Bool) -> Set<Int> {
-  claim every x in result { 0 <= x < vertices.size }
-  claim every x in 0..vertices.size {
-    every y in 0..vertices.size {
-      result.has(x)
-        or result.has(y)
-        or not @is_edge(vertices.key_at(x), vertices.key_at(y))
-        or keep(vertices.key_at(x), vertices.key_at(y))
-    }
-  }
-
-  var cursor = @sweep(vertices), rejections = List.filled(vertices.size, 0), cover = Set<Int>()
-  order = visiting_order([self], vertices)
-  for from in order {
-    cursor.move_to(from)
-    for to in cursor.targets {
-      if not keep(vertices.key_at(from), vertices.key_at(to)) {
-        rejections[from] += 1
-        rejections[to] += 1
-      }
-    }
-  }
-
-  for at, from in order {
-    invariant every x in order[..at] {
-      every y in 0..vertices.size {
-        cover.has(x)
-          or cover.has(y)
-          or not cursor.network.has_path(x, y)
-          or keep(vertices.key_at(x), vertices.key_at(y))
-      }
+  var done = Graph<V>.empty(), pending = @summands(), limit = Int(@size())
+  while pending.pop() is some(piece) {
+    invariant every x: V {
+      @is_vertex(x) == (done.is_vertex(x) or any each in pending { each.is_vertex(x) })
     }
 
-    cursor.move_to(from)
-    spec before = cover
-    for to in cursor.targets {
-      invariant every x in before { cover.has(x) }
-      invariant every y in cursor.targets {
-        _rest.has(y)
-          or cover.has(from)
-          or cover.has(y)
-          or keep(vertices.key_at(from), vertices.key_at(y))
-      }
-
-      if keep(vertices.key_at(from), vertices.key_at(to)) or cover.has(from) or cover.has(to) {
-        continue
-      }
-
-      cover.add(if rejections[from] >= rejections[to] { from } else { to })
-    }
-  }
-
-  cover
-}
-
-// For each list of targets, the sources that have just those.
-type Groups<V> = Map<List<Int>, List<V>>
-
-// The covering vertices, and the edges that they keep. Sources that are left with the same targets
-// go in one group, so that they can share one product.
-fn Graph.group_kept(
-  self,
-  vertices: Set<V>,
-  cover: Set<Int>,
-  keep: pure fn(V, V) -> Bool,
-) -> Groups<V> {
-  claim @has_only_kept(result, vertices, keep)
-  claim every x in 0..vertices.size { @is_grouped(x, result, vertices, cover, keep) }
-
-  var groups = Groups<V>(), cursor = @sweep(vertices)
-  order = visiting_order([self], vertices)
-  for at, source in order {
-    invariant cursor.is_settled() and @is_swept_by(cursor, vertices)
-    invariant @has_only_kept(groups, vertices, keep)
-    invariant every x in order[..at] { @is_grouped(x, groups, vertices, cover, keep) }
-
-    cursor.move_to(source)
-    from = vertices.key_at(source)
-    is_covering = cover.has(source)
-    var kept = cursor.targets.filter_map(target => {
-      if (is_covering or cover.has(target)) and keep(from, vertices.key_at(target)) {
-        target
-      } else {
-        none
-      }
-    })
-
-    kept.sort()
-    prove every y: Int {
-      kept.has(y)
-        == (0 <= y < vertices.size
-          and (is_covering or cover.has(y))
-          and @is_edge(from, vertices.key_at(y))
-          and keep(from, vertices.key_at(y)))
-    }
-
-    if is_covering or not kept.is_empty() { groups.get_or_insert(kept, []).push(from) }
-  }
-
-  groups
-}
-
-// A product for each group.
-fn Graph.of_groups(groups: Groups<V>, vertices: Set<V>) -> Graph<V> {
-  claim every x: V {
-    result.is_vertex(x)
-      == any targets, sources in groups { sources.has(x) or names(targets, x, vertices) }
-  }
-
-  claim every x: V {
-    every y: V {
-      result.is_edge(x, y)
-        == any targets, sources in groups { sources.has(x) and names(targets, y, vertices) }
-    }
-  }
-
-  var graph = Graph<V>.empty()
-  for targets, sources in groups {
     invariant every x: V {
       every y: V {
-        graph.is_edge(x, y) == any done, starts in groups {
-          not _rest.has(done) and starts.has(x) and names(done, y, vertices)
+        (@is_edge(x, y) and keep(x, y))
+          == (done.is_edge(x, y) or (keep(x, y) and any each in pending { each.is_edge(x, y) }))
+      }
+    }
+
+    if done.size() > limit {
+      limit *= 2
+      if @regrouped(cover, vertices, keep, limit) is some(whole) { return whole }
+    }
+
+    if piece.filter_piece(keep) is some(filtered) {
+      done = done.overlay(filtered)
+    } else {
+      pending.append(piece.split().summands())
+    }
+  }
+
+  pieces = done.absorb_vertices()
+  @regrouped(cover, vertices, keep, limit: pieces.size()) else pieces
+}
+
+// Up to about this many times its size, regrouping a piece adds less than splitting it would.
+const piece_growth = 3
+
+// Returns none if the piece should be split first. A small one never has edges enough for that.
+fn Graph.filter_piece(self, keep: pure fn(V, V) -> Bool) -> Graph<V>? {
+  claim if result is some(filtered) { filtered.is_filtered(self, keep) }
+
+  if @keeps_all(keep) { return self }
+
+  // Finding a smaller cover would visit all of a piece's edges, each time that it's split.
+  vertices = @vertices()
+  cover = Set.of(List.filled_by(vertices.size, at => at))
+  @regrouped(cover, vertices, keep, limit: piece_growth * @size())
+}
+
+fn Graph.keeps_all(self, keep: pure fn(V, V) -> Bool) -> Bool {
+  claim if result {
+    every x: V {
+      every y: V { not @is_edge(x, y) or keep(x, y) }
+    }
+  }
+
+  if @is_empty() { return true }
+  proof postfix.reads_back([], @tree)
+
+  var stack = List<Set<V>>()
+  for at, token in @tokens {
+    spec trees = operands_after(@tokens.items()[..at])
+
+    invariant stack.size == trees.size
+    invariant every i, tree in trees {
+      every x: V { stack[i].has(x) == tree.is_vertex(x) }
+    }
+
+    invariant every tree in trees {
+      every x: V {
+        every y: V { not tree.is_edge(x, y) or keep(x, y) }
+      }
+    }
+
+    match token {
+      :vertex(vertex) => stack.push(Set<V>.of([vertex]))
+      :join(operator) => {
+        (left, right) = pop_operands(edit stack)
+        if operator == :connect and not left.all(from => right.all(to => keep(from, to))) {
+          return false
         }
-      }
-    }
 
-    ends = targets.map(at => copy vertices.key_at(at))
-    prove every x: V { ends.has(x) == names(targets, x, vertices) }
-    graph = graph.overlay(Graph<V>.biclique(sources, ends))
-  }
-
-  graph
-}
-
-spec fn names<V: Key + Copy + Owned>(positions: [Int], x: V, vertices: Set<V>) -> Bool {
-  any at in positions { 0 <= at < vertices.size and vertices.key_at(at) == x }
-}
-
-spec fn Graph.has_only_kept(
-  self,
-  groups: Groups<V>,
-  vertices: Set<V>,
-  keep: pure fn(V, V) -> Bool,
-) -> Bool {
-  every targets, sources in groups {
-    every x in sources {
-      vertices.has(x) and every y in targets {
-        0 <= y < vertices.size and @is_edge(x, vertices.key_at(y)) and keep(x, vertices.key_at(y))
+        stack.push(if left.size >= right.size { left.union(right) } else { right.union(left) })
       }
     }
   }
-}
 
-// The groups have this vertex if it's in the cover, and each of its kept edges that has an end
-// there.
-spec fn Graph.is_grouped(
-  self,
-  x: Int,
-  groups: Groups<V>,
-  vertices: Set<V>,
-  cover: Set<Int>,
-  keep: pure fn(V, V) -> Bool,
-) -> Bool {
-  if not 0 <= x < vertices.size { return false }
-  from = vertices.key_at(x)
-  (not cover.has(x) or any _, sources in groups { sources.has(from) })
-    and every y in 0..vertices.size {
-      if (cover.has(x) or cover.has(y))
-          and @is_edge(from, vertices.key_at(y))
-          and keep(from, vertices.key_at(y)) {
-        any targets, sources in groups { sources.has(from) and targets.has(y) }
-      }
-    }
+  true
 }

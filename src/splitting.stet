@@ -16,6 +16,28 @@ fn Graph.split(self) -> Graph<V> {
   rest.overlay(part.linked(sources.keys(), targets.keys()))
 }
 
+fn Graph.split_each(self) -> Graph<V> {
+  claim result.is_same(self)
+
+  var graph = Graph<V>.empty()
+  summands = @summands()
+  for at, summand in summands {
+    invariant every x: V {
+      graph.is_vertex(x) == any each in summands[..at] { each.is_vertex(x) }
+    }
+
+    invariant every x: V {
+      every y: V {
+        graph.is_edge(x, y) == any each in summands[..at] { each.is_edge(x, y) }
+      }
+    }
+
+    graph = summand.split().overlay(graph)
+  }
+
+  graph
+}
+
 // The last token of a subexpression that's about a sixth to a third of the largest product. In a
 // biclique, that's always some of its longer side, and never all.
 fn place_to_cut<V>(tokens: Deque<Token<V>>) -> Int? {

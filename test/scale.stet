@@ -257,6 +257,12 @@ fn exceptions_all_at_once() {
     fewer.size() <= 200_000 and scattered_removed() is some(removed) and fewer == removed
   })
 
+  // Each edge is made thousands of times, and removing each of those in turn would take far longer.
+  check("filtering products that overlap", () => {
+    merged = Graph.clique(numbers(0, 50_000)).map(v => v * v % 10_007 % 300)
+    merged.filter_edges((from, to) => (from * from + to) * to % 101 < 80).size() <= 2 * 50_000
+  })
+
   check("cutting a clique in two", () => {
     halves = Graph.clique(numbers(0, 2000)).filter_edges((from, to) => (from < 1000) == (to < 1000))
     halves.size() <= 20_000

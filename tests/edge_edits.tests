@@ -112,3 +112,15 @@ test "filtering edges keeps a dense graph compact" {
 
   expect hundred_before_hundred().filter_edges((from, to) => from % 2 == to % 2).size() <= 300
 }
+
+// These have enough edges that their pieces have to be split again.
+test "filtering a dense graph's edges agrees with the model" (seed: u32) {
+  var rng = random.new(seed)
+  (left, left_model) = random_graph(edit rng, 20 + rng.below(20), 100)
+  (right, right_model) = random_graph(edit rng, 20 + rng.below(20), 100)
+  model = left_model.connect(right_model)
+  rarity = 2 + rng.below(50)
+  kept = Set.of(model.edges.keys().filter(_ => rng.below(rarity) > 0))
+  filtered = left.connect(right).filter_edges((from, to) => kept.has((from, to)))
+  expect filtered.vertices() == model.vertices and Set.of(filtered.edges()) == kept
+}

@@ -54,8 +54,11 @@ test "some shared neighbors are factored out only if that's smaller" {
 }
 
 test "a biclique that lacks its diagonal takes about n log n entries" {
-  graph =
-    Graph.biclique(numbers(0, 64), numbers(64, 64)).filter_edges((from, to) => to != from + 64)
+  var graph = Graph<Int>.empty()
+  for from in 0..64 {
+    graph = graph.overlay(Graph.biclique([from], numbers(64, 64).filter(to => to != from + 64)))
+  }
+
   expect graph.size() == 64 * 64
   expect graph.simplified().size() <= 2 * 64 * 7
 }
