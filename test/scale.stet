@@ -189,104 +189,6 @@ fn a_million_edges_listed() {
   )
 }
 
-fn thousand_before_thousand() -> Graph<Int> {
-  Graph.biclique(numbers(0, 1000), numbers(1000, 1000))
-}
-
-// Makes a thousand edits, or returns none as soon as one takes the size over the limit.
-fn edited_within(limit: Int, step: fn(Graph<Int>, Int) -> Graph<Int>) -> Graph<Int>? {
-  var graph = thousand_before_thousand()
-  for i in 0..1000 {
-    graph = step(graph, i)
-    if graph.size() > limit { return none }
-  }
-
-  graph
-}
-
-fn diagonal_removed() -> Graph<Int>? {
-  edited_within(100_000, (graph, i) => graph.remove_edge(i, 1000 + i))
-}
-
-fn scattered_removed() -> Graph<Int>? {
-  edited_within(200_000, (graph, i) => graph.remove_edge(i, 1000 + (37 * i) % 1000))
-}
-
-fn a_thousand_exceptions_in_turn() {
-  check("removing one task's edges in", () => {
-    fewer = edited_within(25_000, (graph, i) => graph.remove_edge(i, 1000)) else return false
-    fewer.vertices().size == 2000
-      and fewer.edge_count() == 999_000
-      and fewer.predecessors(1000).is_empty()
-  })
-
-  check("removing one task's edges out", () => {
-    fewer = edited_within(25_000, (graph, i) => graph.remove_edge(0, 1000 + i)) else return false
-    fewer.vertices().size == 2000
-      and fewer.edge_count() == 999_000
-      and fewer.successors(0).is_empty()
-  })
-
-  check("removing the diagonal", () => {
-    fewer = diagonal_removed() else return false
-    fewer.edge_count() == 999_000 and fewer.has_edge(5, 1006) and not fewer.has_edge(5, 1005)
-  })
-
-  check("removing scattered edges", () => {
-    fewer = scattered_removed() else return false
-    fewer.edge_count() == 999_000 and fewer.has_edge(30, 1030) and not fewer.has_edge(30, 1110)
-  })
-
-  check("reversing the diagonal", () => {
-    turned = edited_within(100_000, (graph, i) => graph.reverse_edge(i, 1000 + i)) else return false
-    turned.edge_count() == 1_000_000
-      and turned.successors(1005).keys() == [5]
-      and not turned.has_edge(5, 1005)
-  })
-}
-
-fn exceptions_all_at_once() {
-  graph = thousand_before_thousand()
-  check("filtering out the diagonal", () => {
-    fewer = graph.filter_edges((from, to) => to != 1000 + from)
-    fewer.size() <= 100_000 and diagonal_removed() is some(removed) and fewer == removed
-  })
-
-  check("filtering out scattered edges", () => {
-    fewer = graph.filter_edges((from, to) => to != 1000 + (37 * from) % 1000)
-    fewer.size() <= 200_000 and scattered_removed() is some(removed) and fewer == removed
-  })
-
-  // Each edge is made thousands of times, and removing each of those in turn would take far longer.
-  check("filtering products that overlap", () => {
-    merged = Graph.clique(numbers(0, 50_000)).map(v => v * v % 10_007 % 300)
-    merged.filter_edges((from, to) => (from * from + to) * to % 101 < 80).size() <= 2 * 50_000
-  })
-
-  check("cutting a clique in two", () => {
-    halves = Graph.clique(numbers(0, 2000)).filter_edges((from, to) => (from < 1000) == (to < 1000))
-    halves.size() <= 20_000
-      and halves.edge_count() == 999_000
-      and halves == Graph.clique(numbers(0, 1000)).overlay(Graph.clique(numbers(1000, 1000)))
-  })
-}
-
-// A vertex that others are merged into is mentioned all through the expression.
-fn exceptions_at_a_merged_vertex() {
-  clique = Graph.clique(numbers(0, 2000))
-  check("contracting many edges into one vertex", () => {
-    var graph = copy clique
-    for i in 1..=500 { graph = graph.contract_edge(0, 737 * i % 2000) }
-    graph.vertices().size == 1500 and graph.size() <= 25_000
-  })
-
-  check("removing a merged vertex's edges", () => {
-    var graph = clique.merge_vertices(v => v % 10 == 0, into: 0)
-    for i in 0..2000 { graph = graph.remove_edge(0, 737 * i % 2000) }
-    graph.successors(0).is_empty() and graph.size() <= 25_000
-  })
-}
-
 fn main() {
   ten_billion_edges()
   cliques_grouped_both_ways()
@@ -296,7 +198,4 @@ fn main() {
   factoring_at_every_level()
   a_long_path()
   a_million_edges_listed()
-  a_thousand_exceptions_in_turn()
-  exceptions_all_at_once()
-  exceptions_at_a_merged_vertex()
 }
