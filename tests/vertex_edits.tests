@@ -52,3 +52,19 @@ test "an edit is made inside the expression" {
   expect "{graph.replace_vertex(3, Graph.edge(5, 6))}" == "(1 + 2) * (5 * 6 + 4)"
   expect "{graph.map(vertex => "v{vertex}")}" == "(v1 + v2) * (v3 + v4)"
 }
+
+test "replacing the center of a listed star gives one product" {
+  set_time_limit(120s)
+  targets = List.filled_by(3000, i => 1 + i)
+  subtasks = List.filled_by(3000, i => 10_000 + i)
+  graph = Graph.of_edges(targets.map(to => (0, to))).replace_vertex(0, Graph.of_vertices(subtasks))
+  expect graph.size() <= 20_000
+  expect graph == Graph.biclique(subtasks, targets)
+  expect graph.vertices().size == 6000 and graph.edge_count() == 9_000_000
+}
+
+test "replacing a vertex that has a loop is no larger than a copy for each mention" {
+  graph = Graph.of_edges([(1, 2), (2, 2), (2, 3), (4, 2)]).replace_vertex(2, Graph.edge(8, 9))
+  expect graph == Graph.biclique([1, 4, 8, 9], [8, 9]).overlay(Graph.biclique([8, 9], [3]))
+  expect graph.edge_count() == 10 and graph.size() <= 13
+}
