@@ -126,6 +126,7 @@ pub fn Graph.remove_vertex(self, vertex: V) -> Graph<V> {
 // Puts a graph in place of one vertex. Each vertex of that graph gets the old one's edges.
 pub fn Graph.replace_vertex(self, vertex: V, replacement: Graph<V>) -> Graph<V> {
   claim result.size() == @size() + @mentions_of(vertex) * (replacement.size() - 1)
+  claim result.size() <= @size() + @degree(vertex) + 3 * replacement.size()
   claim every x: V {
     result.is_vertex(x)
       == ((@is_vertex(x) and x != vertex) or (@is_vertex(vertex) and replacement.is_vertex(x)))
