@@ -49,7 +49,7 @@ Graphs are values, and each edit returns a new one. A graph's `size()` is how ma
 - **`==`, `is_subgraph_of` and `edge_count` don't list edges,** and their memory follows the size. They handle ten billion edges in under a second, however the expression is nested. They're slower if the same vertices are in several large products in unrelated orders: two cliques of the same 200,000 vertices, one of them shuffled, take 3 to 8 seconds. With many such products, the time can approach the size times the number of vertices.
 - **`each_edge`, `edges` and `filter_edges` visit every edge.** `filter_edges` may ask about one several times, and for each product that makes it. It takes up to about half a second for a million edges, and is slowest if the filter has no pattern.
 - **An edit to one edge reads the whole expression,** and only rewrites the products that have that edge. A thousand edits to a thousand-by-thousand biclique take a few seconds at most.
-- **`substitute` and `replace_vertex` copy a vertex's graph for each mention of it,** so simplify a list of edges first.
+- **`substitute` copies a vertex's graph for each mention of it,** so simplify a list of edges first. `replace_vertex` makes at most three copies, unless a copy for each mention is smaller.
 - **`simplified` is the slowest.** It takes about a second to turn a million listed edges into one product, and 15 to 40 seconds for half a million to a million random edges. If tens of thousands of products share a few dozen vertices, its time grows with the square of their number.
 
 ## Exceptions to a dense graph
@@ -82,7 +82,8 @@ The proofs are for graphs of Int, and for graphs of Text as far as the demo uses
 |-|-|
 | `map`, `merge_vertices`, `reversed` | the same |
 | `filter_vertices`, `remove_vertex` | no larger |
-| `substitute`, `replace_vertex` | what it is with each mention of a vertex replaced by that vertex's graph |
+| `substitute` | what it is with each mention of a vertex replaced by that vertex's graph |
+| `replace_vertex` | no larger than `substitute` would make it, and larger than it was by at most the vertex's degree, plus three times the size of the new graph |
 | `remove_edge`, `contract_edge` | at most four times what it was |
 | `reverse_edge` | at most four times what it was, plus 2 |
 | `replace_edge` | at most four times what it was, plus 2, plus twice the size of the new graph |

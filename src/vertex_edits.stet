@@ -125,7 +125,7 @@ pub fn Graph.remove_vertex(self, vertex: V) -> Graph<V> {
 
 // Puts a graph in place of one vertex. Each vertex of that graph gets the old one's edges.
 pub fn Graph.replace_vertex(self, vertex: V, replacement: Graph<V>) -> Graph<V> {
-  claim result.size() == @size() + @mentions_of(vertex) * (replacement.size() - 1)
+  claim result.size() <= @size() + @mentions_of(vertex) * (replacement.size() - 1)
   claim result.size() <= @size() + @degree(vertex) + 3 * replacement.size()
   claim every x: V {
     result.is_vertex(x)
@@ -143,7 +143,50 @@ pub fn Graph.replace_vertex(self, vertex: V, replacement: Graph<V>) -> Graph<V> 
     }
   }
 
+  // With more mentions than the copies that `replace_apart` makes, the smaller result wins.
+  mentions = @count_mentions(vertex)
+  if mentions > 3 {
+    apart = @replace_apart(vertex, replacement)
+    if apart.size() <= @size() + mentions * (replacement.size() - 1) { return apart }
+  }
+
   @substitute(each => if each == vertex { copy replacement } else { Graph<V>.vertex(each) })
+}
+
+// Takes the vertex out of the expression, and links its neighbors to the replacement separately.
+// That takes at most three copies of it: for the edges in, for the edges out and for a loop.
+fn Graph.replace_apart(self, vertex: V, replacement: Graph<V>) -> Graph<V> {
+  claim result.size() <= @size() + @degree(vertex) + 3 * replacement.size()
+  claim every x: V {
+    result.is_vertex(x) == ((@is_vertex(x) and x != vertex) or replacement.is_vertex(x))
+  }
+
+  claim every x: V {
+    every y: V {
+      result.is_edge(x, y)
+        == ((@is_edge(x, y) and x != vertex and y != vertex)
+          or replacement.is_edge(x, y)
+          or (@is_edge(x, vertex) and x != vertex and replacement.is_vertex(y))
+          or (@is_edge(vertex, y) and y != vertex and replacement.is_vertex(x))
+          or (@is_edge(vertex, vertex) and replacement.is_vertex(x) and replacement.is_vertex(y)))
+    }
+  }
+
+  var sources = @predecessors(vertex), targets = @successors(vertex)
+  sources.swap_remove(vertex)
+  if targets.swap_remove(vertex) { targets.add_all(replacement.vertices()) }
+  prove every x: V {
+    sources.keys().has(x) == (@is_edge(x, vertex) and x != vertex)
+  }
+
+  prove every y: V {
+    targets.keys().has(y)
+      == ((@is_edge(vertex, y) and y != vertex)
+        or (@is_edge(vertex, vertex) and replacement.is_vertex(y)))
+  }
+
+  linked = replacement.linked(sources.keys(), targets.keys())
+  @remove_vertex(vertex).overlay(linked).absorb_vertices()
 }
 
 // Merges the vertices that pass the test into one, which may be new or already in the graph. It

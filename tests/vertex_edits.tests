@@ -1,5 +1,6 @@
+import random
 import sumgraph { Graph }
-import ./model { Model, Recipe, Vertex, observe }
+import ./model { Model, Recipe, Vertex, observe, random_graph }
 
 fn substituted(model: Model, model_for: fn(Int) -> Model) -> Model {
   var whole = Model {}
@@ -67,4 +68,23 @@ test "replacing a vertex that has a loop is no larger than a copy for each menti
   graph = Graph.of_edges([(1, 2), (2, 2), (2, 3), (4, 2)]).replace_vertex(2, Graph.edge(8, 9))
   expect graph == Graph.biclique([1, 4, 8, 9], [8, 9]).overlay(Graph.biclique([8, 9], [3]))
   expect graph.edge_count() == 10 and graph.size() <= 13
+}
+
+test "replacing a vertex with many mentions agrees with the model" (seed: u32, part: Recipe) {
+  var rng = random.new(seed)
+  (graph, model) = random_graph(edit rng, 10 + rng.below(40), 6)
+  expect observe(graph.replace_vertex(0, part.graph()))
+    == substituted(model, v => if v == 0 { part.model() } else { Model { vertices: Set.of([v]) } })
+}
+
+test "a replacement is copied for each mention if that's smaller than writing out the neighbors" {
+  var graph = Graph<Int>.empty()
+  for stage in 1..=5 {
+    graph = graph.overlay(Graph.biclique([0, stage], List.filled_by(10, i => 10 * stage + i)))
+  }
+
+  expect graph.replace_vertex(0, Graph.edge(-1, -2)).size() == 60 + 5
+
+  subtasks = Graph.of_vertices(List.filled_by(100, i => 100 + i))
+  expect graph.replace_vertex(0, subtasks).size() == 60 - 5 + 100 + 50
 }
