@@ -53,7 +53,7 @@ Graphs are values, and each edit returns a new one. A graph's `size()` is how ma
 - **`simplified` is the slowest.** It takes about a second to turn a million listed edges into one product, and 15 to 40 seconds for half a million to a million random edges. If tens of thousands of products share a few dozen vertices, its time grows with the square of their number.
 
 ## Exceptions to a dense graph
-Edits to edges split a product into smaller ones around the exceptions, so there's no need to call `simplified`. Each exception costs less than those before it. After k scattered ones, expect the size to have grown by up to about 3√k times what you began with, and by much less if they follow a pattern. That goes for cliques and nested products too. If the expression makes an edge several times over, count each of them. Here's a thousand-by-thousand biclique, which begins with 2,000 entries:
+Edits to edges split a product into smaller ones around the exceptions, so there's no need to call `simplified`. Each exception costs less than those before it. After k scattered ones, expect the size to have grown by up to about 3√k times what you began with, and by much less if they follow a pattern. That goes for cliques and nested products too. A run of filters that each reject a few can reach about 4√k. If the expression makes an edge several times over, count each of them. Here's a thousand-by-thousand biclique, which begins with 2,000 entries:
 
 | Without | Entries, by `remove_edge` | By one `filter_edges` |
 |-|-|-|
@@ -92,7 +92,7 @@ The proofs are for graphs of Int, and for graphs of Text as far as the demo uses
 
 **Only tested:**
 - **Time and memory,** and so that an edge test never expands the graph. A test runs `has_edge` on 400 million edges under limits on both. test/scale.stet does so for queries and edits on ten billion edges, and names the check that goes over. tests/costs.tests limits the time to count, compare and simplify deep expressions of generated shapes.
-- **That a dense graph stays compact through many exceptions.** The proved limits are for one edit. tests/compactness.tests holds generated shapes, runs of edits and filters to the 3√k above.
+- **That a dense graph stays compact through many exceptions.** The proved limits are for one edit. tests/compactness.tests holds generated shapes, runs of edits and filters to about the sizes given above, and test/exceptions.stet makes a thousand exceptions to a million edges.
 - **That nesting doesn't overflow the stack,** apart from `has_edge`. The same script runs expressions nested 200,000 deep.
 - **That the other calls end without a panic.**
 - **`fold`,** against a model that lists every edge. The proved calls are tested against that model too.

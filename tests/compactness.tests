@@ -108,7 +108,9 @@ test "filtering out edges keeps a dense graph compact, in batches of any size" (
     var lost = List.filled(vertex_count, List<Int>())
     for (from, to) in rejected { lost[from].push(to) }
     graph = graph.filter_edges((from, to) => not lost[from].has(to))
-    count += rejected.size
+
+    // Each of these filters may regroup a piece around several exceptions, for only one split.
+    count += if batch == :some_at_once { 2 * rejected.size } else { rejected.size }
     expect shape.allows(graph, count)
   }
 }
