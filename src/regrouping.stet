@@ -100,6 +100,8 @@ fn Graph.cover_rejected(self, vertices: Set<V>, keep: pure fn(V, V) -> Bool) -> 
   var cursor = @sweep(vertices), rejections = List.filled(vertices.size, 0), cover = Set<Int>()
   order = visiting_order([self], vertices)
   for from in order {
+    invariant cursor.is_settled() and @is_swept_by(cursor, vertices)
+
     cursor.move_to(from)
     for to in cursor.targets {
       if not keep(vertices.key_at(from), vertices.key_at(to)) {
@@ -110,6 +112,7 @@ fn Graph.cover_rejected(self, vertices: Set<V>, keep: pure fn(V, V) -> Bool) -> 
   }
 
   for at, from in order {
+    invariant cursor.is_settled() and @is_swept_by(cursor, vertices)
     invariant every x in order[..at] {
       every y in 0..vertices.size {
         cover.has(x)
@@ -120,25 +123,48 @@ fn Graph.cover_rejected(self, vertices: Set<V>, keep: pure fn(V, V) -> Bool) -> 
     }
 
     cursor.move_to(from)
-    spec before = cover
-    for to in cursor.targets {
-      invariant every x in before { cover.has(x) }
-      invariant every y in cursor.targets {
-        _rest.has(y)
-          or cover.has(from)
-          or cover.has(y)
-          or keep(vertices.key_at(from), vertices.key_at(y))
-      }
-
-      if keep(vertices.key_at(from), vertices.key_at(to)) or cover.has(from) or cover.has(to) {
-        continue
-      }
-
-      cover.add(if rejections[from] >= rejections[to] { from } else { to })
-    }
+    cover_source(edit cover, from, cursor.targets, rejections, vertices, keep)
   }
 
   cover
+}
+
+// Adds an end of each of one source's rejected edges to the cover, unless it has one already.
+fn cover_source<V: Key + Copy + Owned>(
+  edit cover: Set<Int>,
+  from: Int,
+  targets: Set<Int>,
+  rejections: [Int],
+  vertices: Set<V>,
+  keep: pure fn(V, V) -> Bool,
+) {
+  require 0 <= from < vertices.size
+
+  claim every x in old cover { cover.has(x) }
+  claim every x in cover { (old cover).has(x) or 0 <= x < vertices.size }
+  claim every y in 0..vertices.size {
+    cover.has(from)
+      or cover.has(y)
+      or not targets.has(y)
+      or keep(vertices.key_at(from), vertices.key_at(y))
+  }
+
+  for to in targets {
+    invariant every x in old cover { cover.has(x) }
+    invariant every y in 0..vertices.size {
+      _rest.has(y)
+        or cover.has(from)
+        or cover.has(y)
+        or not targets.has(y)
+        or keep(vertices.key_at(from), vertices.key_at(y))
+    }
+
+    if keep(vertices.key_at(from), vertices.key_at(to)) or cover.has(from) or cover.has(to) {
+      continue
+    }
+
+    cover.add(if rejections[from] >= rejections[to] { from } else { to })
+  }
 }
 
 // For each list of targets, the sources that have just those.

@@ -85,8 +85,8 @@ fn exceptions_all_at_once() {
 
   // Each edge is made thousands of times, and removing each of those in turn would take far longer.
   check("filtering products that overlap", () => {
-    merged = Graph.clique(numbers(0, 50_000)).map(v => v * v % 10_007 % 300)
-    merged.filter_edges((from, to) => (from * from + to) * to % 101 < 80).size() <= 2 * 50_000
+    merged = Graph.clique(List.filled_by(50_000, i => i * i % 10_007 % 300))
+    merged.filter_edges((from, to) => (from % 300) * (to % 300) % 307 < 250).size() <= 2 * 50_000
   })
 
   check("cutting a clique in two", () => {
