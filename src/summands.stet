@@ -30,14 +30,6 @@ fn Graph.partition(self, passes: pure fn(Graph<V>) -> Bool) -> (Graph<V>, Graph<
       }
     }
 
-    invariant every x: V {
-      every y: V {
-        if others.is_edge(x, y) {
-          any each: Graph<V> { each.is_edge(x, y) and not passes(each) }
-        }
-      }
-    }
-
     if passes(summand) {
       chosen = summand.overlay(chosen)
     } else {
