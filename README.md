@@ -48,12 +48,12 @@ Graphs are values, and each edit returns a new one. A graph's `size()` is how ma
 - **Building a graph a piece at a time is cheap,** as in `graph = graph.overlay(piece)`, and there's no limit on nesting.
 - **`==`, `is_subgraph_of` and `edge_count` don't list edges,** and their memory follows the size. They handle ten billion edges in under a second, however the expression is nested. They're slower if the same vertices are in several large products in unrelated orders: two cliques of the same 200,000 vertices, one of them shuffled, take 3 to 8 seconds. With many such products, the time can approach the size times the number of vertices.
 - **`each_edge`, `edges` and `filter_edges` visit every edge.** `filter_edges` may ask about one several times, and for each product that makes it. It takes up to about half a second for a million edges, and is slowest if the filter has no pattern.
-- **An edit to one edge reads the whole expression,** and only rewrites the products that have that edge. A thousand edits to a thousand-by-thousand biclique take a few seconds at most.
+- **An edit to one edge reads the whole expression,** but only rewrites it around that edge. A thousand edits to a thousand-by-thousand biclique take a few seconds at most.
 - **`substitute` copies a vertex's graph for each mention of it,** so simplify a list of edges first. `replace_vertex` makes at most three copies, unless a copy for each mention is smaller.
 - **`simplified` is the slowest.** It takes about a second to turn a million listed edges into one product, and 15 to 40 seconds for half a million to a million random edges. If tens of thousands of products share a few dozen vertices, its time grows with the square of their number.
 
 ## Exceptions to a dense graph
-Edits to edges split a product into smaller ones around the exceptions, so there's no need to call `simplified`. Each exception costs less than those before it. After k scattered ones, expect the size to have grown by up to about 3√k times what you began with, and by much less if they follow a pattern. That goes for cliques and nested products too. A run of filters that each reject a few can reach about 4√k. If the expression makes an edge several times over, count each of them. Here's a thousand-by-thousand biclique, which begins with 2,000 entries:
+Edits to edges split a product into smaller ones around the exceptions, so there's no need to call `simplified`. The first few exceptions cost the most. After k scattered ones, expect the size to have grown by up to about 3√k times what you began with, and by much less if they follow a pattern. That goes for cliques and nested products too. A run of filters that each reject a few can reach about 4√k. If the expression makes an edge several times over, count each of them. Here's a thousand-by-thousand biclique, which begins with 2,000 entries:
 
 | Without | Entries, by `remove_edge` | By one `filter_edges` |
 |-|-|-|
@@ -64,7 +64,7 @@ Edits to edges split a product into smaller ones around the exceptions, so there
 
 A filter can reject any number of edges and stay compact, if it goes by the order that the vertices are written in, or leaves many sources with the same targets. Cutting a clique of 2,000 in two gives 15,000 entries. These aren't the smallest expressions, and `simplified` may shorten them.
 
-Once scattered exceptions are a few percent of the edges, the expression is no longer much shorter than a list of them. So a filter with no pattern gives a long one.
+Scattered exceptions do add up: filtering out 10,000 of that biclique's edges gives 240,000 entries. A filter that keeps edges with no pattern can give about an entry for each.
 
 ## What's proved
 The proofs are for graphs of Int, and for graphs of Text as far as the demo uses them. Other vertex types are only tested. The proofs cover the calls that return, and closures that can't panic.
@@ -93,7 +93,7 @@ The proofs are for graphs of Int, and for graphs of Text as far as the demo uses
 **Only tested:**
 - **Time and memory,** and so that an edge test never expands the graph. A test runs `has_edge` on 400 million edges under limits on both. test/scale.stet does so for queries and edits on ten billion edges, and names the check that goes over. tests/costs.tests limits the time to count, compare and simplify deep expressions of generated shapes.
 - **That a dense graph stays compact through many exceptions.** The proved limits are for one edit. tests/compactness.tests holds generated shapes, runs of edits and filters to about the sizes given above, and test/exceptions.stet makes a thousand exceptions to a million edges.
-- **That nesting doesn't overflow the stack,** apart from `has_edge`. The same script runs expressions nested 200,000 deep.
+- **That nesting doesn't overflow the stack,** apart from `has_edge`. test/scale.stet runs expressions nested 200,000 deep.
 - **That the other calls end without a panic.**
 - **`fold`,** against a model that lists every edge. The proved calls are tested against that model too.
 - **By examples:** printing, the order of `vertices`, and what `simplified` finds.
