@@ -30,15 +30,17 @@ fn edited_within(limit: Int, step: fn(Graph<Int>, Int) -> Graph<Int>) -> Graph<I
   graph
 }
 
-fn diagonal_removed() -> Graph<Int>? {
-  edited_within(100_000, (graph, i) => graph.remove_edge(i, 1000 + i))
+// Removes an edge from each source, and returns none unless one filter gives an equal graph within
+// the same limit.
+fn removed_both_ways(limit: Int, stride: Int) -> Graph<Int>? {
+  edges = List.filled_by(1000, i => (i, 1000 + (stride * i) % 1000))
+  removed = try edited_within(limit, (graph, i) => graph.remove_edge(edges[i].0, edges[i].1))
+  rejected = Set.of(edges)
+  filtered = thousand_before_thousand().filter_edges((from, to) => not rejected.has((from, to)))
+  if filtered.size() <= limit and filtered == removed { removed } else { none }
 }
 
-fn scattered_removed() -> Graph<Int>? {
-  edited_within(200_000, (graph, i) => graph.remove_edge(i, 1000 + (37 * i) % 1000))
-}
-
-fn a_thousand_exceptions_in_turn() {
+fn a_thousand_exceptions() {
   check("removing one task's edges in", () => {
     fewer = edited_within(25_000, (graph, i) => graph.remove_edge(i, 1000)) else return false
     fewer.vertices().size == 2000
@@ -54,12 +56,12 @@ fn a_thousand_exceptions_in_turn() {
   })
 
   check("removing the diagonal", () => {
-    fewer = diagonal_removed() else return false
+    fewer = removed_both_ways(100_000, stride: 1) else return false
     fewer.edge_count() == 999_000 and fewer.has_edge(5, 1006) and not fewer.has_edge(5, 1005)
   })
 
   check("removing scattered edges", () => {
-    fewer = scattered_removed() else return false
+    fewer = removed_both_ways(200_000, stride: 37) else return false
     fewer.edge_count() == 999_000 and fewer.has_edge(30, 1030) and not fewer.has_edge(30, 1110)
   })
 
@@ -71,18 +73,7 @@ fn a_thousand_exceptions_in_turn() {
   })
 }
 
-fn exceptions_all_at_once() {
-  graph = thousand_before_thousand()
-  check("filtering out the diagonal", () => {
-    fewer = graph.filter_edges((from, to) => to != 1000 + from)
-    fewer.size() <= 100_000 and diagonal_removed() is some(removed) and fewer == removed
-  })
-
-  check("filtering out scattered edges", () => {
-    fewer = graph.filter_edges((from, to) => to != 1000 + (37 * from) % 1000)
-    fewer.size() <= 200_000 and scattered_removed() is some(removed) and fewer == removed
-  })
-
+fn filters_on_cliques() {
   // Each edge is made thousands of times, and removing each of those in turn would take far longer.
   check("filtering products that overlap", () => {
     merged = Graph.clique(List.filled_by(50_000, i => i * i % 10_007 % 300))
@@ -114,7 +105,7 @@ fn exceptions_at_a_merged_vertex() {
 }
 
 fn main() {
-  a_thousand_exceptions_in_turn()
-  exceptions_all_at_once()
+  a_thousand_exceptions()
+  filters_on_cliques()
   exceptions_at_a_merged_vertex()
 }
