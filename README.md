@@ -47,7 +47,7 @@ Graphs are values, and each edit returns a new one. A graph's `size()` is how ma
 - **Most calls read the whole expression** once or a few times, whatever the number of edges. That includes `has_edge`, so to go through a large graph's edges, use `each_edge`.
 - **Building a graph a piece at a time is cheap,** as in `graph = graph.overlay(piece)`, and there's no limit on nesting.
 - **`==`, `is_subgraph_of` and `edge_count` don't list edges,** and their memory follows the size. They handle ten billion edges in under a second, however the expression is nested. They're slower if the same vertices are in several large products in unrelated orders: two cliques of the same 200,000 vertices, one of them shuffled, take 3 to 8 seconds. With many such products, the time can approach the size times the number of vertices.
-- **`each_edge`, `edges` and `filter_edges` visit every edge.** `filter_edges` may ask about one several times, and for each product that makes it. It takes up to about half a second for a million edges, and is slowest if the filter has no pattern.
+- **`each_edge`, `edges` and `filter_edges` visit every edge.** `filter_edges` may ask about one several times, and for each product that makes it. It takes up to about half a second for a dense graph of a million edges, where a filter with no pattern is slowest, and a few seconds for a million entries.
 - **An edit to one edge reads the whole expression,** but only rewrites it around that edge. A thousand edits to a thousand-by-thousand biclique take a few seconds at most.
 - **`substitute` copies a vertex's graph for each mention of it,** so simplify a list of edges first. `replace_vertex` makes at most three copies, unless a copy for each mention is smaller.
 - **`simplified` is the slowest.** It takes about a second to turn a million listed edges into one product, and 15 to 40 seconds for half a million to a million random edges. If tens of thousands of products share a few dozen vertices, its time grows with the square of their number.
