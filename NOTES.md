@@ -10,6 +10,9 @@
 7. Making exceptions to a dense graph, one at a time or all at once, doesn't turn it into a list of its edges. Its size follows the expression that I began with and the exceptions that I made, without my calling `simplified`. A filter that keeps edges with no pattern may still give a long expression.
 8. An edit to vertices keeps a dense graph compact, and never lists its edges. The exception is `substitute`, which copies a vertex's graph for each mention of that vertex.
 9. Replacing a vertex with a graph adds no more to the size than that vertex's degree and three copies of that graph. It only makes more copies if the result is then smaller, and is never larger than with a copy for each mention.
+10. Stages and schedules have every task once, and never start one before its predecessors are done.
+11. Each route, chain or cycle that I'm given is really in my graph, and I'm told that there's no route only when there's none.
+12. Asking for routes, stages or a schedule never lists the edges. Time and memory follow the expression's size.
 
 ## Other rules
 - Edges are directed. A vertex can have an edge to itself, and there's at most one edge from one vertex to another.
@@ -26,3 +29,10 @@
 - `vertices` is in the order of first mention. Edges and neighbors are in no particular order.
 - The closures that edits take have to be pure, and may be asked about the same vertex or edge more than once.
 - The empty graph prints as `()`, and vanishes as an operand. Vertices print with no quoting, so the text isn't meant to be parsed.
+- A route follows one or more edges forward, so a vertex has a route to itself only if it's on a cycle. A vertex that isn't in the graph has no routes. The route that I'm given has the fewest edges, and includes both ends.
+- The first stage has the vertices with no predecessors, and each other vertex is in the stage just after its latest predecessor's. A stage is in the order of first mention. The empty graph has no stages.
+- A schedule begins at 0, and runs any number of tasks at once. It gives the earliest time that all can have finished, each task's earliest start, the latest start that doesn't make the plan longer, and one critical chain. The chain is empty only for the empty graph, whose length is 0.
+- A duration can be 0. A schedule is refused for a negative one, naming its task, and for a length beyond the largest Int.
+- Stages and schedules are refused if the graph has a cycle. The refusal lists one cycle's distinct vertices, and no cycle through the first of them is shorter. A loop is a cycle of one.
+- A refusal is a failure that the caller can catch, and never a panic. If there are several reasons, it gives any one.
+- Equal graphs give the same routes, stages and schedules, apart from the order within a stage, and which of several routes, chains or cycles is given.
