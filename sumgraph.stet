@@ -7,8 +7,9 @@ pub module
 
 part src/shapes, src/folding, src/neighbors, src/vertex_edits, src/edge_edits, src/absorbing
 part src/all_edges, src/edge_filter, src/comparing, src/simplifying, proofs/substitution
-part src/summands, src/splitting, src/regrouping
+part src/summands, src/splitting, src/regrouping, src/routes
 
+import ./src/circuit { Circuit }
 import ./src/factoring
 import ./src/merging
 import ./src/network { Network }
@@ -16,6 +17,7 @@ import ./src/ordering { visiting_order }
 import ./src/postfix {
   Operator, Token, Tree, concatenate, operands_after, pop_operand, pop_operands,
 }
+import ./src/search { Search }
 import ./src/sweep { Sweep }
 import ./src/terms { Terms }
 

@@ -85,3 +85,37 @@ pub fn random_graph(edit rng: random.Rng, size: Int, limit: Int) -> (Graph<Int>,
 pub fn Model.listed(self) -> Graph<Int> {
   Graph.of_edges(@edges.keys()).overlay(Graph.of_vertices(@vertices.keys()))
 }
+
+// For each vertex that this one has a route to, the fewest edges that such a route has.
+pub fn Model.distances_from(self, from: Int) -> Map<Int, Int> {
+  var distances = Map<Int, Int>(), ends = Set<Int>.of([from])
+  for distance in 1..=@vertices.size {
+    ends = Set.of(@edges.keys().filter(edge => ends.has(edge.0)).map(edge => edge.1))
+    for end in ends {
+      if not distances.has(end) { distances[end] = distance }
+    }
+  }
+
+  distances
+}
+
+// Whether each of these vertices has an edge to the next.
+pub fn Model.has_chain(self, chain: [Int]) -> Bool {
+  for at in 1..chain.size {
+    if not @edges.has((chain[at - 1], chain[at])) { return false }
+  }
+
+  chain.all(vertex => @vertices.has(vertex))
+}
+
+// (wash + chop) * cook * eat + nap
+pub fn dinner() -> Graph<Text> {
+  Graph<Text>.of_vertices(["wash", "chop"])
+    .connect(Graph<Text>.edge("cook", "eat"))
+    .overlay(Graph<Text>.vertex("nap"))
+}
+
+// The cycle 1, 2, 3, with one way in and one way out.
+pub fn roundabout() -> Graph<Int> {
+  Graph<Int>.of_edges([(1, 2), (2, 3), (3, 1), (3, 4), (5, 1)])
+}

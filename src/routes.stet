@@ -1,0 +1,18 @@
+// Routes, which follow one or more edges forward. The graph may have cycles.
+
+part of sumgraph
+
+// A route with the fewest edges, as its vertices with both ends, or none if there's no route. From
+// a vertex to itself, that's a shortest cycle through it.
+pub fn Graph.shortest_route(self, from: V, to: V) -> List<V>? {
+  vertices = @vertices()
+  source = try vertices.position(from)
+  target = try vertices.position(to)
+  route = try Search.new(@circuit(vertices), source).route_to(target)
+  route.map(vertex => copy vertices.key_at(vertex))
+}
+
+// A vertex's number is its position in `vertices`, which has to have all of this graph's.
+fn Graph.circuit(self, vertices: Set<V>) -> Circuit {
+  Circuit.new(Network.new(@tokens, @tree, vertices))
+}
