@@ -2,6 +2,17 @@ import random
 import sumgraph { Graph }
 import ./model { Model, Recipe, dinner, random_graph, roundabout }
 
+test "a task holds up what follows it, and waits for what precedes it" {
+  expect dinner().descendants("wash") == Set<Text>.of(["cook", "eat"])
+  expect dinner().ancestors("eat") == Set<Text>.of(["wash", "chop", "cook"])
+  expect dinner().descendants("nap").is_empty() and dinner().ancestors("nap").is_empty()
+}
+
+test "a vertex has a route to itself only if it's on a cycle" {
+  expect roundabout().descendants(each(1, 5)) == Set<Int>.of([1, 2, 3, 4])
+  expect roundabout().ancestors(each(1, 4)) == Set<Int>.of([1, 2, 3, 5])
+}
+
 test "the shortest route takes the direct edge, and doesn't go backward" {
   expect dinner().shortest_route("wash", "eat") == ["wash", "eat"]
   expect dinner().shortest_route("eat", "wash") is none
@@ -18,13 +29,16 @@ test "a vertex that isn't in the graph has no routes" {
   graph = each(roundabout(), Graph<Int>.empty())
   other = each(1, 2, 3, 4, 5, 9)
   expect graph.shortest_route(9, other) is none and graph.shortest_route(other, 9) is none
+  expect graph.descendants(9).is_empty() and graph.ancestors(9).is_empty()
 }
 
 // Tries every pair of vertices below the limit.
 fn check_routes(graph: Graph<Int>, model: Model, limit: Int) {
   for from in 0..limit {
     distances = model.distances_from(from)
+    expect graph.descendants(from) == Set.of(distances.keys())
     for to in 0..limit {
+      expect graph.ancestors(to).has(from) == distances.has(to)
       found = graph.shortest_route(from, to)
       expect found.map(route => route.size - 1) == distances.get(to)
       if found is some(route) {
