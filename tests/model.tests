@@ -119,3 +119,36 @@ pub fn dinner() -> Graph<Text> {
 pub fn roundabout() -> Graph<Int> {
   Graph<Int>.of_edges([(1, 2), (2, 3), (3, 1), (3, 4), (5, 1)])
 }
+
+pub fn Model.has_cycle(self) -> Bool {
+  @vertices.any(vertex => @distances_from(vertex).has(vertex))
+}
+
+// Whether these vertices are distinct, and make a shortest cycle through the first of them.
+pub fn Model.has_shortest_cycle(self, cycle: [Int]) -> Bool {
+  first = cycle.first() else return false
+  Set.of(cycle).size == cycle.size
+    and @has_chain(cycle + [first])
+    and @distances_from(first).get(first) == cycle.size
+}
+
+// A graph with no cycles, which may mention a vertex many times. Each product's left operand has
+// only smaller vertices than its right one.
+pub fn random_plan(edit rng: random.Rng, size: Int, low: Int, high: Int) -> (Graph<Int>, Model) {
+  if size == 1 {
+    vertex = low + rng.below(high - low)
+    return (Graph<Int>.vertex(vertex), Model { vertices: Set<Int>.of([vertex]) })
+  }
+
+  left_size = 1 + rng.below(size - 1)
+  if high - low >= 2 and rng.below(2) == 0 {
+    middle = low + 1 + rng.below(high - low - 1)
+    (left, left_model) = random_plan(edit rng, left_size, low, middle)
+    (right, right_model) = random_plan(edit rng, size - left_size, middle, high)
+    (left.connect(right), left_model.connect(right_model))
+  } else {
+    (left, left_model) = random_plan(edit rng, left_size, low, high)
+    (right, right_model) = random_plan(edit rng, size - left_size, low, high)
+    (left.overlay(right), left_model.overlay(right_model))
+  }
+}
