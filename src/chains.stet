@@ -51,3 +51,14 @@ fn Chains.best_from(self, circuit: Circuit, node: Int) -> Int? {
 fn Chains.length_from(self, first: Int?) -> i128 {
   if first is some(vertex) { @lengths[vertex] } else { 0 }
 }
+
+// The longest of all the chains. It's empty only if there are no vertices.
+pub fn Chains.longest(self) -> List<Int> {
+  var chain = List<Int>(), next = @lengths.find_max_by(length => length)
+  while next is some(vertex) {
+    chain.push(vertex)
+    next = @next[vertex]
+  }
+
+  chain
+}

@@ -19,6 +19,50 @@ pub fn Graph.stages(self) -> List<List<V>> fails Cycle<V> {
   stages
 }
 
+pub data Schedule<V: Key + Copy + Owned> {
+  // The earliest time that every task can have finished.
+  length: Int,
+  starts: Map<V, Start>,
+  // Tasks that each have an edge to the next, and whose durations add up to the length.
+  critical_chain: List<V>,
+}
+
+// A task can start at any time from one to the other, without making the plan longer.
+pub data Start { earliest: Int, latest: Int }
+
+pub data NegativeDuration<V> { task: V }
+
+// The plan's length would be more than the largest Int.
+pub data TooLong {}
+
+// Time begins at 0, any number of tasks can run at once, and a task can start when all its
+// predecessors have finished.
+pub fn Graph.schedule(self, duration_of: pure fn(V) -> Int) -> Schedule<V>
+    fails Cycle<V> | NegativeDuration<V> | TooLong {
+  vertices = @vertices()
+  durations = vertices.map(duration_of)
+  if durations.find_where(duration => duration < 0) is some(number) {
+    fail NegativeDuration { task: copy vertices.key_at(number) }
+  }
+
+  // A task finishes no earlier than the chains that come in to it, and has to start in time for
+  // those that go out.
+  incoming = @longest_chains(vertices, durations, :incoming)
+  outgoing = @longest_chains(vertices, durations, :outgoing)
+  length = Int.of(outgoing.lengths.max() else 0) else fail TooLong {}
+
+  var starts = Map<V, Start>()
+  for number, task in vertices.keys() {
+    starts[task] = Start {
+      earliest: Int(incoming.lengths[number] - durations[number]),
+      latest: Int(length - outgoing.lengths[number]),
+    }
+  }
+
+  critical_chain = outgoing.longest().map(number => copy vertices.key_at(number))
+  Schedule { length, starts, critical_chain }
+}
+
 // The longest chain that goes out from each vertex, or that comes in to it.
 fn Graph.longest_chains(self, vertices: Set<V>, durations: [Int], direction: Direction) -> Chains
     fails Cycle<V> {

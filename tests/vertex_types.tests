@@ -18,6 +18,26 @@ fn check_like_numbers<V: Key + Copy + Owned>(
   expect (graph.remove_edge(a, b) == graph) == not numbered.has_edge(from, to)
   expect graph.contract_edge(a, b) == numbered.contract_edge(from, to).map(name)
   expect graph.filter_edges((x, y) => x != a or y != b) == graph.remove_edge(a, b)
+  expect graph.descendants(a) == Set.of(numbered.descendants(from).map(name))
+  expect graph.ancestors(a) == Set.of(numbered.ancestors(from).map(name))
+  expect graph.shortest_route(a, b)
+    == numbered.shortest_route(from, to).map(route => route.map(name))
+
+  stages = numbered.stages() catch cycle {
+    expected = cycle.vertices.map(name)
+    _ = graph.stages() catch named {
+      expect named.vertices == expected
+      return
+    }
+
+    panic("a cycle wasn't refused")
+  }
+
+  expect graph.stages() == stages.map(stage => stage.map(name))
+  starts = graph.schedule(task => Int(task != a)).starts
+  expect starts == Map.of_pairs(
+    numbered.schedule(n => Int(n != from)).starts.map((n, start) => (name(n), start))
+  )
 }
 
 data Task { name: Text, day: Int }

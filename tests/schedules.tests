@@ -1,0 +1,123 @@
+import random
+import sumgraph { Cycle, Graph, NegativeDuration, Schedule, Start, TooLong }
+import ./model { Model, Recipe, dinner, random_plan, roundabout }
+
+table minutes(task: Str) -> Int {
+  "wash" => 2
+  "chop" => 5
+  "cook" => 30
+  "eat"  => 20
+  else   => 10
+}
+
+test "only the tasks off the critical chain can start late" {
+  schedule = dinner().schedule(task => minutes(task))
+  expect schedule.length == 55
+  expect schedule.critical_chain == ["chop", "cook", "eat"]
+  starts = ["wash", "chop", "cook", "eat", "nap"].map(task => schedule.starts[task])
+  expect starts.map(start => start.earliest) == [0, 0, 5, 35, 0]
+  expect starts.map(start => start.latest) == [3, 0, 5, 35, 45]
+}
+
+test "a negative duration is refused, naming its task" {
+  expect dinner()
+    .schedule(task => if task == "cook" { -1 } else { minutes(task) }) fails NegativeDuration {
+      task: "cook",
+    }
+
+  expect Graph<Int>.vertex(1).schedule(_ => Int.min_value()) fails NegativeDuration { task: 1 }
+}
+
+test "a cycle is refused, even if its tasks take no time" {
+  duration = each(0, 1)
+  expect roundabout().schedule(_ => duration) fails Cycle {
+    vertices: [1, 2, 3] | [2, 3, 1] | [3, 1, 2],
+  }
+}
+
+test "a length can be the largest whole number, and no more" {
+  largest = Int.max_value()
+  apart = Graph<Text>.of_vertices(["a", "b"])
+  linked = Graph<Text>.edge("a", "b")
+  expect apart.schedule(_ => largest).length == largest
+  expect linked.schedule(_ => largest) fails TooLong {}
+  expect linked.schedule(task => if task == "a" { largest } else { 1 }) fails TooLong {}
+  expect linked.schedule(task => if task == "a" { largest } else { 0 }).starts["b"]
+    == Start { earliest: largest, latest: largest }
+}
+
+test "a plan of milestones takes no time, and still has a chain" {
+  schedule = each(Graph<Text>.of_vertices(["a", "b"]), Graph<Text>.edge("a", "b")).schedule(_ => 0)
+  expect schedule.length == 0 and not schedule.critical_chain.is_empty()
+  expect schedule.starts[each("a", "b")] == Start { earliest: 0, latest: 0 }
+}
+
+test "the empty graph's schedule is empty" {
+  expect Graph<Int>.empty().schedule(_ => 1)
+    == Schedule<Int> { length: 0, starts: Map(), critical_chain: [] }
+}
+
+// Begins with each task at 0, and moves it later until it follows all its predecessors.
+fn earliest_starts(model: Model, durations: [Int]) -> List<i128> {
+  var starts = List.filled(durations.size, i128(0))
+  for _ in model.vertices {
+    for (from, to) in model.edges { starts[to] = max(starts[to], starts[from] + durations[from]) }
+  }
+
+  starts
+}
+
+// Begins with each task at the end, and moves it earlier until it precedes all its successors.
+fn latest_starts(model: Model, durations: [Int], length: i128) -> List<i128> {
+  var starts = durations.map(duration => length - duration)
+  for _ in model.vertices {
+    for (from, to) in model.edges {
+      starts[from] = min(starts[from], starts[to] - durations[from])
+    }
+  }
+
+  starts
+}
+
+fn check_schedule(graph: Graph<Int>, model: Model, durations: [Int]) {
+  earliest = earliest_starts(model, durations)
+  length = model.vertices.map(task => earliest[task] + durations[task]).max() else 0
+  schedule = graph.schedule(task => durations[task]) catch refusal {
+    match refusal {
+      Cycle(cycle) => expect model.has_shortest_cycle(cycle.vertices)
+      NegativeDuration(negative) =>
+        expect model.vertices.has(negative.task) and durations[negative.task] < 0
+      TooLong(_) => expect length > Int.max_value()
+    }
+
+    return
+  }
+
+  expect not model.has_cycle() and model.vertices.all(task => durations[task] >= 0)
+  expect schedule.length == length
+
+  latest = latest_starts(model, durations, length)
+  expect Set.of(schedule.starts.keys()) == model.vertices
+  for task, start in schedule.starts {
+    expect start.earliest == earliest[task] and start.latest == latest[task]
+  }
+
+  chain = schedule.critical_chain
+  expect model.has_chain(chain) and chain.is_empty() == model.vertices.is_empty()
+  expect chain.sum(task => durations[task]) == length
+}
+
+test "schedules and refusals agree with the model" (recipe: Recipe, durations: [Int; 6]) {
+  check_schedule(recipe.graph(), recipe.model(), durations)
+}
+
+// Few durations make many ties and milestones, and a large unit makes some plans too long.
+test "a plan's schedule agrees with the model, however it's written" (seed: u32, is_long: Bool) {
+  var rng = random.new(seed)
+  (graph, model) = random_plan(edit rng, 1 + rng.below(30), 0, 12)
+  unit = if is_long { Int.max_value() / 7 } else { 1 }
+  durations = List.filled_by(12, _ => rng.below(4) * unit)
+  check_schedule(graph, model, durations)
+  check_schedule(graph.simplified(), model, durations)
+  check_schedule(model.listed(), model, durations)
+}
