@@ -1,0 +1,119 @@
+// Asks for routes, stages and schedules of plans that are far too dense to list, or far too deep to
+// recurse over.
+import sumgraph { Graph, Start }
+import tasks
+
+fn numbers(from: Int, count: Size) -> List<Int> { List.filled_by(count, i => from + i) }
+
+// Each check has limits of its own, so one that expands a graph is stopped and named. They're at
+// least ten times what a check needs.
+fn check(what: Str, holds: concurrent fn() -> Bool) {
+  limits = tasks.Limits { cpu: :total(10s), memory: 4 << 30 }
+  is_right = tasks.isolated(limits: limits, holds) catch tasks.StopReport(report) {
+    panic("stopped: {what}: {report}")
+  }
+
+  if not is_right { panic("wrong: {what}") }
+}
+
+// Empty if the graph is refused.
+fn stages_of(graph: Graph<Int>) -> List<List<Int>> {
+  graph.stages() catch _ { [] }
+}
+
+// Empty if the graph isn't refused.
+fn cycle_in(graph: Graph<Int>) -> List<Int> {
+  _ = graph.stages() catch cycle { return cycle.vertices }
+  []
+}
+
+// The plan's length and how many tasks its critical chain has, if each task takes 2.
+fn measure(graph: Graph<Int>) -> (Int, Int)? {
+  schedule = graph.schedule(_ => 2) catch _ { return none }
+  (schedule.length, schedule.critical_chain.size)
+}
+
+fn fifty_layers() {
+  layers = List.filled_by(50, layer => numbers(layer * 10_000, 10_000))
+  var graph = Graph<Int>.empty()
+  for at in 1..50 {
+    graph = graph.overlay(Graph.biclique(layers[at - 1], layers[at]))
+  }
+
+  check("stages of layers", () => stages_of(graph) == layers)
+  check("descendants in layers", () => graph.descendants(0).size == 490_000)
+  check("ancestors in layers", () => graph.ancestors(499_999).size == 490_000)
+  check("route through layers", () => {
+    route = graph.shortest_route(0, 499_999) else return false
+    route.map(vertex => vertex / 10_000) == numbers(0, 50)
+      and route[0] == 0
+      and route[49] == 499_999
+  })
+
+  check("schedule of layers", () => {
+    schedule = graph.schedule(vertex => vertex % 7) catch _ { return false }
+    schedule.length == 300
+      and schedule.starts.size == 500_000
+      and schedule.starts[0].latest == 6
+      and schedule.starts[499_999] == Start { earliest: 294, latest: 297 }
+      and schedule.critical_chain.map(vertex => vertex / 10_000) == numbers(0, 50)
+      and schedule.critical_chain.all(vertex => vertex % 7 == 6)
+  })
+
+  looped = graph.overlay(Graph<Int>.edge(499_999, 0))
+  check("cycle through layers", () => cycle_in(looped).size == 50)
+}
+
+fn a_clique() {
+  n = 200_000
+  clique = Graph.clique(numbers(0, n))
+  check("stages of a clique", () => stages_of(clique) == List.filled_by(n, i => numbers(i, 1)))
+  check("route through a clique", () => clique.shortest_route(0, n - 1) == [0, n - 1])
+  check("schedule of a clique", () => measure(clique) == (2 * n, n))
+
+  turned = clique.reverse_edge(0, n - 1)
+  check("cycle in a clique", () => {
+    cycle = cycle_in(turned)
+    cycle.size == 3 and cycle.has(0) and cycle.has(n - 1)
+  })
+}
+
+fn a_long_path() {
+  n = 200_000
+  path = Graph.path(numbers(0, n))
+  check("route along a path", () => path.shortest_route(0, n - 1) == numbers(0, n))
+  check("schedule of a path", () => measure(path) == (2 * n, n))
+
+  ring = path.overlay(Graph<Int>.edge(n - 1, 0))
+  check("a long cycle", () => cycle_in(ring).sorted() == numbers(0, n))
+}
+
+// Sums and products alternate, so no regrouping could make this shallow.
+fn deep_nesting() {
+  n = 100_000
+  var graph = Graph<Int>.empty()
+  for i in 0..n {
+    graph = graph.overlay(Graph.vertex(2 * i)).connect(Graph.vertex(2 * i + 1))
+  }
+
+  check("deep descendants", () => graph.descendants(0).size == n)
+  check("deep ancestors", () => graph.ancestors(2 * n - 1).size == 2 * n - 1)
+  check("deep stages", () => stages_of(graph).size == n + 1)
+  check("deep schedule", () => measure(graph) == (2 * (n + 1), n + 1))
+}
+
+// Each step of a long path leads to the same large product, which a search should pass just once.
+fn a_path_before_a_stage() {
+  n = 100_000
+  graph = Graph.path(numbers(0, n)).connect(Graph.of_vertices(numbers(n, n)))
+  check("descendants of a path", () => graph.descendants(0).size == 2 * n - 1)
+  check("stages after a path", () => stages_of(graph).last() == numbers(n, n))
+}
+
+fn main() {
+  fifty_layers()
+  a_clique()
+  a_long_path()
+  deep_nesting()
+  a_path_before_a_stage()
+}
