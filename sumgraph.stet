@@ -7,7 +7,7 @@ pub module
 
 part src/shapes, src/folding, src/neighbors, src/vertex_edits, src/edge_edits, src/absorbing
 part src/all_edges, src/edge_filter, src/comparing, src/simplifying, proofs/substitution
-part src/summands, src/splitting, src/regrouping, src/routes, src/planning
+part src/summands, src/splitting, src/regrouping, src/routes, src/planning, proofs/routing
 
 import ./src/chains { Chains }
 import ./src/circuit { Circuit }

@@ -44,3 +44,15 @@ pub proof fn follows_link(links: [Link], a: Int, link: Link) {
     follows_link(rest, last.1, link)
   }
 }
+
+// A path that isn't empty begins with a link.
+pub proof fn takes_first_link(links: [Link], a: Int, b: Int) {
+  claim leads(links, a, b)
+    == (a == b or any link in links { link.0 == a and leads(links, link.1, b) })
+
+  if links.last() is some((from, _)) {
+    rest = links[..links.size - 1]
+    takes_first_link(rest, a, b)
+    takes_first_link(rest, a, from)
+  }
+}
