@@ -7,9 +7,15 @@ pub module
 
 part src/shapes, src/folding, src/neighbors, src/vertex_edits, src/edge_edits, src/absorbing
 part src/all_edges, src/edge_filter, src/comparing, src/simplifying, proofs/substitution
-part src/summands, src/splitting, src/regrouping, src/routes, src/planning, proofs/routing
+part src/summands
+part src/splitting
+part src/regrouping
+part src/routes
+part src/planning
+part proofs/routing
+part proofs/timing
 
-import ./src/chains { Chains }
+import ./src/chains { Chains, are_durations }
 import ./src/circuit { Circuit }
 import ./src/factoring
 import ./src/merging
