@@ -1,5 +1,5 @@
 // The laws of the algebra. This file is only here for its proofs, and users can't import it.
-import ./sumgraph { Graph }
+import ./sumgraph { Graph, Schedule }
 
 // The laws below are stated with `is_same`, which is what a caller's `==` answers.
 pub fn are_equal(a: Graph<Int>, b: Graph<Int>) -> Bool {
@@ -76,4 +76,8 @@ pub fn merge_by_table(graph: Graph<Int>, merged: Set<Int>, into: Int) -> Graph<I
 
 pub fn filter_edges_by_table(graph: Graph<Int>, kept: Set<(Int, Int)>) -> Graph<Int> {
   graph.filter_edges((from, to) => kept.has((from, to)))
+}
+
+pub fn schedule_by_table(graph: Graph<Int>, durations: Map<Int, Int>) -> Schedule<Int> {
+  graph.schedule(task => durations.get(task) else 0)
 }

@@ -15,7 +15,7 @@ part src/planning
 part proofs/routing
 part proofs/timing
 
-import ./src/chains { Chains, are_durations }
+import ./src/chains { Chains, are_durations, chain_adds_up }
 import ./src/circuit { Circuit }
 import ./src/factoring
 import ./src/merging

@@ -85,8 +85,19 @@ fn Chains.length_from(self, first: Int?) -> i128 {
 
 // The longest of all the chains. It's empty only if there are no vertices.
 pub fn Chains.longest(self) -> List<Int> {
+  claim @is_whole(result) and result.is_empty() == @lengths.is_empty()
+  claim if result.first() is some(first) { @lengths.get(first) == @lengths.max() }
+
   var chain = List<Int>(), next = @lengths.find_max_by(length => length)
+  spec first = next
   while next is some(vertex) {
+    invariant every at, each in chain {
+      0 <= each < @next.size
+        and @next[each] == if at + 1 < chain.size { chain.get(at + 1) } else { next }
+    }
+
+    invariant first == if chain.is_empty() { next } else { chain.first() }
+
     chain.push(vertex)
     next = @next[vertex]
   }
@@ -116,6 +127,23 @@ spec fn Chains.adds_up_at(self, durations: [Int], x: Int) -> Bool {
   } else {
     @lengths[x] == durations[x]
   }
+}
+
+// Whether each vertex is followed by the next in its chain, until there's none.
+pub spec fn Chains.is_whole(self, chain: [Int]) -> Bool {
+  every at, vertex in chain {
+    0 <= vertex < @next.size and @next[vertex] == chain.get(at + 1)
+  }
+}
+
+pub proof fn chain_adds_up(chains: Chains, durations: [Int], chain: [Int]) {
+  require chains.adds_up(durations), chains.is_whole(chain)
+  require chain.size > 0, chain[0] < durations.size
+
+  claim every vertex in chain { vertex < durations.size }
+  claim chain.sum(vertex => durations.get(vertex) else 0) == chains.lengths[chain[0]]
+
+  if chain.size > 1 { chain_adds_up(chains, durations, chain[1..]) }
 }
 
 // Each chain follows edges, and no other edge would make it longer.

@@ -110,32 +110,130 @@ pub data NegativeDuration<V> { task: V }
 // The plan's length would be more than the largest Int.
 pub data TooLong {}
 
+// Every task is there, fits between 0 and the length, and doesn't start before its predecessors are
+// done, whether they all start at their earliest or at their latest.
+pub spec fn Graph.is_workable(
+  self,
+  starts: Map<V, Start>,
+  length: Int,
+  duration_of: pure fn(V) -> Int,
+) -> Bool {
+  (every x: V { starts.has(x) == @is_vertex(x) }) and every x, start in starts {
+    0 <= start.earliest <= start.latest
+      and start.latest + duration_of(x) <= length
+      and every y, later in starts {
+        if @is_edge(x, y) {
+          start.earliest + duration_of(x) <= later.earliest
+            and start.latest + duration_of(x) <= later.latest
+        }
+      }
+  }
+}
+
+// No task could start any earlier, or any later.
+pub spec fn Graph.is_tight(
+  self,
+  starts: Map<V, Start>,
+  length: Int,
+  duration_of: pure fn(V) -> Int,
+) -> Bool {
+  every task, start in starts {
+    (start.earliest == 0 or any x, earlier in starts {
+      @is_edge(x, task) and earlier.earliest + duration_of(x) == start.earliest
+    })
+      and (start.latest + duration_of(task) == length or any y, later in starts {
+        @is_edge(task, y) and start.latest + duration_of(task) == later.latest
+      })
+  }
+}
+
 // Time begins at 0, any number of tasks can run at once, and a task can start when all its
 // predecessors have finished.
 pub fn Graph.schedule(self, duration_of: pure fn(V) -> Int) -> Schedule<V>
     fails Cycle<V> | NegativeDuration<V> | TooLong {
+  // A refusal's reason is true, and a plan that has one isn't scheduled.
+  claim if fails Cycle { vertices: cycle } { @is_shortest_cycle(cycle) }
+  claim if fails NegativeDuration { task } { @is_vertex(task) and duration_of(task) < 0 }
+  claim if fails TooLong {} {
+    any chain: Sequence<V> {
+      @is_chain(chain.vertices) and chain.vertices.sum(duration_of) > Int.max_value()
+    }
+  }
+
+  claim if succeeds {
+    not @has_cycle() and every task, _ in result.starts { duration_of(task) >= 0 }
+  }
+
+  claim if succeeds {
+    @is_workable(result.starts, result.length, duration_of)
+      and @is_tight(result.starts, result.length, duration_of)
+  }
+
+  // The chain shows that the plan can't be shorter.
+  claim if succeeds {
+    @is_chain(result.critical_chain)
+      and result.critical_chain.sum(duration_of) == result.length
+      and result.critical_chain.is_empty() == result.starts.is_empty()
+  }
+
   vertices = @vertices()
   durations = vertices.map(duration_of)
   if durations.find_where(duration => duration < 0) is some(number) {
     fail NegativeDuration { task: copy vertices.key_at(number) }
   }
 
-  // A task finishes no earlier than the chains that come in to it, and has to start in time for
-  // those that go out.
   incoming = @longest_chains(vertices, durations, :incoming)
   outgoing = @longest_chains(vertices, durations, :outgoing)
+  longest = outgoing.longest()
+  critical_chain = longest.map(number => copy vertices.key_at(number))
+  proof chain_is_critical(
+    self,
+    outgoing,
+    vertices,
+    durations,
+    longest,
+    Sequence<V> { vertices: critical_chain },
+    duration_of,
+  )
+
   length = Int.of(outgoing.lengths.max() else 0) else fail TooLong {}
+  starts = start_times(vertices, durations, incoming, outgoing, length)
+  proof starts_are_right(self, incoming, outgoing, vertices, durations, length, starts, duration_of)
+  Schedule { length, starts, critical_chain }
+}
+
+// A task finishes no earlier than the chains that come in to it, and has to start in time for those
+// that go out.
+fn start_times<V: Key + Copy + Owned>(
+  vertices: Set<V>,
+  durations: [Int],
+  incoming: Chains,
+  outgoing: Chains,
+  length: Int,
+) -> Map<V, Start> {
+  require durations.size == vertices.size == incoming.lengths.size == outgoing.lengths.size
+
+  claim are_start_times(result, vertices, durations, incoming, outgoing, length)
 
   var starts = Map<V, Start>()
   for number, task in vertices.keys() {
+    invariant every x: V {
+      starts.has(x) == (vertices.position(x) is some(at) and at < number)
+    }
+
+    invariant every at in 0..number {
+      starts.get(vertices.key_at(at)) is some(start)
+        and start.earliest == incoming.lengths[at] - durations[at]
+        and start.latest == length - outgoing.lengths[at]
+    }
+
     starts[task] = Start {
       earliest: Int(incoming.lengths[number] - durations[number]),
       latest: Int(length - outgoing.lengths[number]),
     }
   }
 
-  critical_chain = outgoing.longest().map(number => copy vertices.key_at(number))
-  Schedule { length, starts, critical_chain }
+  starts
 }
 
 // The longest chain that goes out from each vertex, or that comes in to it.
