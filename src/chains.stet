@@ -17,7 +17,7 @@ pub data Chains {
 pub data OnCycle { vertex: Int }
 
 pub fn Chains.new(circuit: Circuit, durations: [Int]) -> Chains fails OnCycle {
-  proved require are_durations(durations, circuit.vertex_count)
+  require durations.size == circuit.vertex_count, durations.all(duration => duration >= 0)
 
   claim if succeeds {
     result.adds_up(durations) and result.follows(circuit, durations)

@@ -239,9 +239,7 @@ fn start_times<V: Key + Copy + Owned>(
 // The longest chain that goes out from each vertex, or that comes in to it.
 fn Graph.longest_chains(self, vertices: Set<V>, durations: [Int], direction: Direction) -> Chains
     fails Cycle<V> {
-  proved require @is_numbered_by(vertices), are_durations(durations, vertices.size)
-
-  claim fails == @has_cycle()
+  claim if @is_numbered_by(vertices) { fails == @has_cycle() }
   claim if fails Cycle { vertices: cycle } { @is_shortest_cycle(cycle) }
   claim if succeeds { @has_longest_chains(result, vertices, durations, direction) }
 
@@ -254,7 +252,10 @@ fn Graph.longest_chains(self, vertices: Set<V>, durations: [Int], direction: Dir
     fail @cycle_through(vertices.key_at(found.vertex))
   }
 
-  proof ranks_rule_out_cycles(self, longest, vertices, durations, direction)
+  proof if @is_numbered_by(vertices) {
+    ranks_rule_out_cycles(self, longest, vertices, durations, direction)
+  }
+
   longest
 }
 

@@ -77,7 +77,7 @@ pub fn Graph.shortest_route(self, from: V, to: V) -> List<V>? {
 
 // A vertex's number is its position in `vertices`.
 fn Graph.search(self, vertices: Set<V>, source: Int) -> Search {
-  proved require @is_numbered_by(vertices), 0 <= source < vertices.size
+  require 0 <= source < vertices.size
 
   claim result.source == source and @is_searched_by(result, vertices)
   claim every y, arrival in result.arrivals {
@@ -88,7 +88,8 @@ fn Graph.search(self, vertices: Set<V>, source: Int) -> Search {
 
   claim every y, arrival in result.arrivals {
     every route: Sequence<V> {
-      if @is_route(route.vertices, vertices.key_at(source), vertices.key_at(y)) {
+      if @is_numbered_by(vertices)
+          and @is_route(route.vertices, vertices.key_at(source), vertices.key_at(y)) {
         arrival is some(last) and last.distance < route.vertices.size
       }
     }
