@@ -6,6 +6,12 @@ part of sumgraph
 // the last has one to the first. No cycle through the first is shorter.
 pub data Cycle<V> { vertices: List<V> }
 
+pub Cycle<V: Shown> is Shown {
+  fn text(self) -> Text {
+    "there's a cycle through {@vertices.map(vertex => "{vertex}").join(", ")}"
+  }
+}
+
 pub spec fn Graph.is_shortest_cycle(self, cycle: [V]) -> Bool {
   first = cycle.first() else return false
   cycle.all_distinct(x => x)
@@ -107,8 +113,16 @@ pub data Start { earliest: Int, latest: Int }
 
 pub data NegativeDuration<V> { task: V }
 
+pub NegativeDuration<V: Shown> is Shown {
+  fn text(self) -> Text { "{@task} has a negative duration" }
+}
+
 // The plan's length would be more than the largest Int.
 pub data TooLong {}
+
+pub TooLong is Shown {
+  fn text(self) -> Text { "the plan's length is beyond the largest whole number" }
+}
 
 // Every task is there, fits between 0 and the length, and doesn't start before its predecessors are
 // done, whether they all start at their earliest or at their latest.

@@ -46,6 +46,12 @@ test "a length can be the largest whole number, and no more" {
     == Start { earliest: largest, latest: largest }
 }
 
+test "a refusal can be printed" {
+  expect "{Cycle<Text> { vertices: ["cook", "eat"] }}" == "there's a cycle through cook, eat"
+  expect "{NegativeDuration<Int> { task: 7 }}" == "7 has a negative duration"
+  expect "{TooLong {}}" == "the plan's length is beyond the largest whole number"
+}
+
 test "a plan of milestones takes no time, and still has a chain" {
   schedule = each(Graph<Text>.of_vertices(["a", "b"]), Graph<Text>.edge("a", "b")).schedule(_ => 0)
   expect schedule.length == 0 and not schedule.critical_chain.is_empty()
