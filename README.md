@@ -33,6 +33,8 @@ Graphs are values, and each edit returns a new one. A graph's `size()` is how ma
 | Combine two | `overlay`, `connect` |
 | Ask about vertices | `is_empty`, `has_vertex`, `vertices`, `successors`, `predecessors` |
 | Ask about edges | `has_edge`, `edge_count`, `each_edge`, `edges` |
+| Follow routes | `descendants`, `ancestors`, `shortest_route` |
+| Put tasks in order | `stages`, `schedule` |
 | Compare, however they were written | `==`, `is_subgraph_of` |
 | Substitute | `substitute`, `map`, `replace_vertex`, `replace_edge` |
 | Merge | `merge_vertices`, `contract_edge` |
@@ -43,10 +45,53 @@ Graphs are values, and each edit returns a new one. A graph's `size()` is how ma
 
 `simplified` factors out shared neighbors (`a * x + a * y` becomes `a * (x + y)`), even if only some are shared. It also drops repeats from a sum, and nests products (`a * (b + c) + b * c` becomes `a * b * c`). It accepts a rewrite only if the expression gets smaller. The result can be far from the smallest possible. For example, `a * a * a` stays as it is, and so does a clique whose vertices have been merged.
 
+## Routes, stages and schedules
+Read an edge as "this task precedes that one". A route follows one or more edges forward.
+
+```stet
+import me/sumgraph { Cycle, Graph, NegativeDuration, TooLong }
+
+fn main() {
+  dinner = Graph<Text>.of_vertices(["wash", "chop"])
+    .connect(Graph<Text>.edge("cook", "eat"))
+    .overlay(Graph<Text>.vertex("nap"))
+
+  Console.print("{dinner.descendants("wash").keys()}")  // ["cook", "eat"]
+  Console.print("{dinner.shortest_route("wash", "eat") else []}")  // ["wash", "eat"]
+  Console.print("{dinner.stages()}")  // [["wash", "chop", "nap"], ["cook"], ["eat"]]
+
+  minutes =
+    Map<Text, Int>.of_pairs([("wash", 2), ("chop", 5), ("cook", 30), ("eat", 20), ("nap", 10)])
+
+  plan = dinner.schedule(task => minutes[task]) catch refusal {
+    match refusal {
+      Cycle(cycle) => Console.print("these wait for each other: {cycle.vertices}")
+      NegativeDuration(negative) => Console.print("check how long {negative.task} takes")
+      TooLong(_) => Console.print("that would never finish")
+    }
+
+    return
+  }
+
+  Console.print("{plan.length}")  // 55
+  Console.print("{plan.critical_chain}")  // ["chop", "cook", "eat"]
+  wash = plan.starts["wash"]
+  Console.print("wash can start from {wash.earliest} to {wash.latest}")  // from 0 to 3
+}
+```
+
+- **`descendants`** gives all that a vertex has a route to, and **`ancestors`** all that have a route to it. A vertex is in its own answer only if it's on a cycle.
+- **`shortest_route`** gives a route with the fewest edges, with both its ends, or none. From a vertex to itself, that's a shortest cycle through it.
+- **`stages`** begins with the vertices that have no predecessors, and puts each other one just after its latest predecessor. A stage is in the order of first mention.
+- **`schedule`** takes a pure closure that gives each task's duration, which may be 0. Time begins at 0, and any number of tasks can run at once. It gives the plan's `length`, each task's `earliest` start and the `latest` that doesn't make the plan longer, and one `critical_chain`, whose tasks each have an edge to the next and add up to the length.
+
+Routes work on any graph. If there's a cycle, `stages` and `schedule` fail with a `Cycle`, which lists the distinct `vertices` of a shortest cycle through the first of them. `schedule` also fails with `NegativeDuration`, which names the `task`, or with `TooLong` if the length wouldn't fit in an Int. Where routes, chains, cycles or reasons tie, you get any one.
+
 ## What things cost
 - **Most calls read the whole expression** once or a few times, whatever the number of edges. That includes `has_edge`, so to go through a large graph's edges, use `each_edge`.
 - **Building a graph a piece at a time is cheap,** as in `graph = graph.overlay(piece)`, and there's no limit on nesting.
 - **`==`, `is_subgraph_of` and `edge_count` don't list edges,** and their memory follows the size. They handle ten billion edges in under a second, however the expression is nested. They're slower if the same vertices are in several large products in unrelated orders: two cliques of the same 200,000 vertices, one of them shuffled, take 3 to 8 seconds. With many such products, the time can approach the size times the number of vertices.
+- **Routes, stages and schedules don't list edges.** Their memory follows the size, and so does their time, or at worst the size times its logarithm. On a million entries that stand for 4.9 billion edges, a call takes 0.1 to 0.3 seconds, and about 200 MB. Each call reads the whole expression, even for a short route, so ask `descendants` once and not `shortest_route` for each vertex. `schedule` asks for each task's duration once.
 - **`each_edge`, `edges` and `filter_edges` visit every edge.** `filter_edges` may ask about one several times, and for each product that makes it. It takes up to about half a second for a dense graph of a million edges, where a filter with no pattern is slowest, and a few seconds for a million entries.
 - **An edit to one edge reads the whole expression,** but only rewrites it around that edge. A thousand edits to a thousand-by-thousand biclique take a few seconds at most.
 - **`substitute` copies a vertex's graph for each mention of it,** so simplify a list of edges first. `replace_vertex` makes at most three copies, unless a copy for each mention is smaller.
@@ -75,6 +120,10 @@ The proofs are for graphs of Int, and for graphs of Text as far as the demo uses
 - `each_edge` reaches each edge once, and nothing else, unless its closure fails. The one-line helper that hands an edge to the closure is only tested.
 - `has_edge` always ends and never panics, and it doesn't call `edges` or `each_edge`.
 - Every call that substitutes, merges, filters or reverses makes the change that was asked for, and no other.
+- `descendants` and `ancestors` give exactly the vertices at the other end of a route. `shortest_route` gives a route that's in the graph and has the fewest edges, and gives none only if there's none.
+- `stages` has each vertex once, after all its predecessors, and either in the first stage or just after one of them. No stage is empty. It's refused exactly when the graph has a cycle.
+- A schedule has each task once, and none starts before its predecessors are done, whether all start at their earliest or at their latest. They all fit within the length, and none could start earlier or later. The critical chain is in the graph and adds up to the length, so the plan can't be shorter.
+- A graph with a cycle or a negative duration is never scheduled, and each refusal is true. Its cycle is in the graph, has distinct vertices and is a shortest through the first. Its task has a negative duration, or some chain adds up to more than an Int holds.
 - `simplified` returns a smaller expression, or the very one that it was given.
 - One edit changes the size as the table says. A vertex's degree is its number of successors plus its number of predecessors, and is at most twice the size.
 
@@ -88,12 +137,13 @@ The proofs are for graphs of Int, and for graphs of Text as far as the demo uses
 | `reverse_edge` | at most four times what it was, plus 2 |
 | `replace_edge` | at most four times what it was, plus 2, plus twice the size of the new graph |
 
-**Checked on every call:** that `simplified` keeps the graph. It compares its result with the original by the proved `==`, and would panic if they differed, so it can't return another graph. That its rules never cause that panic is only tested, a rule at a time.
+**Checked on every call:** that `simplified` keeps the graph. It compares its result with the original by the proved `==`, and would panic if they differed, so it can't return another graph. That its rules never cause that panic is only tested, a rule at a time. Likewise a refusal's cycle is found by the proved `shortest_route`, from a vertex that an unproved search says is on one. It would panic if that vertex weren't, and that it never does is only tested.
 
 **Only tested:**
-- **Time and memory,** and so that an edge test never expands the graph. A test runs `has_edge` on 400 million edges under limits on both. test/scale.stet does so for queries and edits on ten billion edges, and names the check that goes over. tests/costs.tests limits the time to count, compare and simplify deep expressions of generated shapes.
+- **Time and memory,** and so that an edge test never expands the graph. A test runs `has_edge` on 400 million edges under limits on both. test/scale.stet does so for queries and edits on ten billion edges, and names the check that goes over. test/plans.stet does so for routes, stages and schedules. tests/costs.tests limits the time to count, compare and simplify deep expressions of generated shapes.
 - **That a dense graph stays compact through many exceptions.** The proved limits are for one edit. tests/compactness.tests holds generated shapes, runs of edits and filters to about the sizes given above, and test/exceptions.stet makes a thousand exceptions to a million edges.
-- **That nesting doesn't overflow the stack,** apart from `has_edge`. test/scale.stet runs expressions nested 200,000 deep.
+- **That nesting doesn't overflow the stack,** apart from `has_edge`. test/scale.stet and test/plans.stet run expressions nested 200,000 deep.
 - **That the other calls end without a panic.**
 - **`fold`,** against a model that lists every edge. The proved calls are tested against that model too.
+- **The order within a stage,** against that model.
 - **By examples:** printing, the order of `vertices`, and what `simplified` finds.

@@ -11,6 +11,13 @@ fn main() {
   Console.print("{plan.edge_count()} edges, written with {plan.size()} entries")
   Console.print("build 7 precedes check 9: {plan.has_edge("build 7", "check 9")}")
 
+  // Routes, stages and schedules don't list those edges.
+  Console.print("build 7 holds up {plan.descendants("build 7").size} tasks")
+  Console.print("tasks in each stage: {plan.stages().map(stage => stage.size)}")
+  schedule = plan.schedule(task => if task == "build 7" { 30 } else { 5 })
+  Console.print("it takes {schedule.length} minutes, beginning with {schedule.critical_chain[0]}")
+  Console.print("build 8 can start as late as minute {schedule.starts["build 8"].latest}")
+
   // Edits are made in the expression, and return a new graph.
   relaxed = plan.remove_edge("build 7", "check 9")
   Console.print("without that edge: {relaxed.edge_count()} edges, {relaxed.size()} entries")
