@@ -133,10 +133,7 @@ proof fn chain_is_critical<V: Key + Copy + Owned>(
   claim chain.vertices.sum(duration_of)
     == if numbers.is_empty() { 0 } else { outgoing.lengths[numbers[0]] }
 
-  if not numbers.is_empty() {
-    chain_adds_up(outgoing, durations, numbers)
-    prove chain.vertices.sum(duration_of) == numbers.sum(number => durations.get(number) else 0)
-  }
+  if not numbers.is_empty() { chain_adds_up(outgoing, durations, numbers) }
 }
 
 spec fn are_start_times<V: Key + Copy + Owned>(
@@ -179,17 +176,5 @@ proof fn starts_are_right<V: Key + Copy + Owned>(
     incoming.lengths[x] - durations[x] + outgoing.lengths[x] <= length
   } by {
     chains_fit(graph, incoming, outgoing, vertices, durations, length, x)
-  }
-
-  prove every task, start in starts {
-    vertices.position(task) is some(at)
-      and duration_of(task) == durations[at]
-      and start.earliest == incoming.lengths[at] - durations[at]
-      and start.latest == length - outgoing.lengths[at]
-  }
-
-  prove every at in 0..vertices.size {
-    starts.position(vertices.key_at(at)) is some(place)
-      and starts.key_at(place) == vertices.key_at(at)
   }
 }

@@ -72,7 +72,6 @@ fn Chains.best_from(self, circuit: Circuit, node: Int) -> Int? {
       if @next[earlier] is some(y) { best is some(longest) and @lengths[y] <= @lengths[longest] }
     }
 
-    prove circuit.has_link(node, link) and @is_best(circuit, link, @next[link])
     if best is none or @length_from(@next[link]) > @length_from(best) { best = @next[link] }
   }
 

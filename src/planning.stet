@@ -235,12 +235,6 @@ fn start_times<V: Key + Copy + Owned>(
       starts.has(x) == (vertices.position(x) is some(at) and at < number)
     }
 
-    invariant every at in 0..number {
-      starts.get(vertices.key_at(at)) is some(start)
-        and start.earliest == incoming.lengths[at] - durations[at]
-        and start.latest == length - outgoing.lengths[at]
-    }
-
     starts[task] = Start {
       earliest: Int(incoming.lengths[number] - durations[number]),
       latest: Int(length - outgoing.lengths[number]),

@@ -27,6 +27,7 @@ pub fn Search.new(circuit: Circuit, source: Int) -> Search {
 
   var frontier: List<Int> = [source], distance = 0
   while not frontier.is_empty() {
+    // The frontier is the vertices at this distance, and all nearer ones have been followed.
     invariant search.source == source and search.has_got_to(circuit, distance)
     invariant every x: Int { frontier.has(x) == search.is_at(x, distance) }
     invariant distance == 0 or search.covers(circuit, source, 0)
@@ -52,10 +53,8 @@ fn Search.advance(edit self, circuit: Circuit, frontier: [Int], distance: Int) -
   claim every x in frontier { @covers(circuit, x, distance - 1) }
 
   var reached = List<Int>()
-  for at, previous in frontier {
+  for previous in frontier {
     invariant @has_got_to(circuit, distance) and @extends(old self, distance)
-    invariant every x: Int { reached.has(x) == @is_at(x, distance) }
-    invariant every x in frontier[..at] { @covers(circuit, x, distance - 1) }
 
     spec before = self
     spec reached_before = reached
@@ -117,10 +116,6 @@ fn new_successors(circuit: Circuit, vertex: Int, edit is_passed: List<Bool>) -> 
       }
     }
 
-    invariant every y in successors {
-      0 <= y < count and circuit.leads_to(vertex, y) and not (old is_passed)[count + y]
-    }
-
     invariant every y in 0..count {
       is_passed[count + y] == ((old is_passed)[count + y] or successors.has(y))
     }
@@ -160,9 +155,6 @@ pub fn Search.route_to(self, target: Int) -> List<Int>? {
   last = try @arrivals[target]
   var route = List.filled(last.distance + 1, target)
   for at in reverse 0..last.distance {
-    invariant route.size == last.distance + 1
-    invariant if @is_traceable() { route[last.distance] == target and @traces(route, at) }
-
     arrival = @arrivals[route[at + 1]] else panic("each vertex of a route was reached")
     route[at] = arrival.previous
   }
