@@ -91,7 +91,7 @@ Routes work on any graph. If there's a cycle, `stages` and `schedule` fail with 
 - **Most calls read the whole expression** once or a few times, whatever the number of edges. That includes `has_edge`, so to go through a large graph's edges, use `each_edge`.
 - **Building a graph a piece at a time is cheap,** as in `graph = graph.overlay(piece)`, and there's no limit on nesting.
 - **`==`, `is_subgraph_of` and `edge_count` don't list edges,** and their memory follows the size. They handle ten billion edges in under a second, however the expression is nested. They're slower if the same vertices are in several large products in unrelated orders: two cliques of the same 200,000 vertices, one of them shuffled, take 3 to 8 seconds. With many such products, the time can approach the size times the number of vertices.
-- **Routes, stages and schedules don't list edges.** Their memory follows the size, and so does their time, or at worst the size times its logarithm. On a million entries that stand for 4.9 billion edges, a call takes 0.1 to 0.3 seconds, and about 200 MB. Each call reads the whole expression, even for a short route, so ask `descendants` once and not `shortest_route` for each vertex. `schedule` asks for each task's duration once.
+- **Routes, stages and schedules don't list edges.** Their memory follows the size, and so does their time, or at worst the size times its logarithm. On a million entries that stand for 4.9 billion edges, a call takes 0.1 to 0.3 seconds, and about 200 MB. Twenty million such entries take up to 8 seconds and under 4 GB, and five million random edges take up to 10 seconds. Each call reads the whole expression, even for a short route, so ask `descendants` once and not `shortest_route` for each vertex. `schedule` asks for each task's duration once.
 - **`each_edge`, `edges` and `filter_edges` visit every edge.** `filter_edges` may ask about one several times, and for each product that makes it. It takes up to about half a second for a dense graph of a million edges, where a filter with no pattern is slowest, and a few seconds for a million entries.
 - **An edit to one edge reads the whole expression,** but only rewrites it around that edge. A thousand edits to a thousand-by-thousand biclique take a few seconds at most.
 - **`substitute` copies a vertex's graph for each mention of it,** so simplify a list of edges first. `replace_vertex` makes at most three copies, unless a copy for each mention is smaller.
