@@ -13,6 +13,8 @@
 10. Stages and schedules have every task once, and never start one before its predecessors are done.
 11. Each route, chain or cycle that I'm given is really in my graph, and I'm told that there's no route only when there's none.
 12. Asking for routes, stages or a schedule never lists the edges. Time and memory follow the expression's size.
+13. In any schedule that I'm given, each booked task starts exactly at its time.
+14. With no bookings, the schedule is the one that `schedule` gives, down to which of several critical chains it has.
 
 ## Other rules
 - Edges are directed. A vertex can have an edge to itself, and there's at most one edge from one vertex to another.
@@ -31,7 +33,9 @@
 - The empty graph prints as `()`, and vanishes as an operand. Vertices print with no quoting, so the text isn't meant to be parsed.
 - A route follows one or more edges forward, so a vertex has a route to itself only if it's on a cycle. A vertex that isn't in the graph has no routes. The route that I'm given has the fewest edges, and includes both ends.
 - The first stage has the vertices with no predecessors, and each other vertex is in the stage just after its latest predecessor's. A stage is in the order of first mention. The empty graph has no stages.
-- A schedule begins at 0, and runs any number of tasks at once. It gives the earliest time that all can have finished, each task's earliest start, the latest start that doesn't make the plan longer, and one critical chain. The chain is empty only for the empty graph, whose length is 0.
+- A schedule begins at 0, and runs any number of tasks at once. It gives the earliest time that all can have finished, waiting included, each task's earliest start, the latest start that neither makes the plan longer nor delays a booked task, and one critical chain. The chain begins at 0 or with a booked task, and its durations add up to the time from then to the plan's end. It's empty only for the empty graph, whose length is 0.
+- A booking gives one task one start time, which is both its earliest and its latest. It belongs to one request, and doesn't change the graph.
+- A booking is refused, naming its task, if its time is negative, if the task isn't in the graph, or if its predecessors can't all be done by then (rules 10 and 13). They may finish at that very time. If one booking leaves too little time for another, it's the task further along the route that's named.
 - A duration can be 0. A schedule is refused for a negative one, naming its task, and for a length beyond the largest Int.
 - Stages and schedules are refused if the graph has a cycle. The refusal lists one cycle's distinct vertices, and no cycle through the first of them is shorter. A loop is a cycle of one.
 - A refusal is a failure that the caller can catch, and never a panic. If there are several reasons, it gives any one.
