@@ -58,6 +58,15 @@ test "a plan of milestones takes no time, and still has a chain" {
   expect schedule.starts[each("a", "b")] == Start { earliest: 0, latest: 0 }
 }
 
+// Any of the tied chains is right, but bookings mustn't change which one a plan without them gets.
+test "where chains tie, a schedule keeps giving the same one" {
+  expect Graph.of_vertices([1, 2, 3]).schedule(_ => 1).critical_chain == [1]
+  expect Graph.biclique([1, 2], [3, 4]).schedule(_ => 1).critical_chain == [1, 3]
+  crossed = Graph.of_vertices([1, 2, 3, 4]).overlay(Graph<Int>.of_edges([(1, 4), (2, 3)]))
+  expect crossed.schedule(_ => 1).critical_chain == [1, 4]
+  expect Graph<Int>.of_edges([(2, 3), (1, 2)]).schedule(_ => 0).critical_chain == [2, 3]
+}
+
 test "the empty graph's schedule is empty" {
   expect Graph<Int>.empty().schedule(_ => 1)
     == Schedule<Int> { length: 0, starts: Map(), critical_chain: [] }
