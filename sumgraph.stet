@@ -12,10 +12,11 @@ part src/splitting
 part src/regrouping
 part src/routes
 part src/planning
+part src/booking
 part proofs/routing
 part proofs/timing
 
-import ./src/chains { Chains, are_durations, chain_adds_up }
+import ./src/chains { Chains, Wait, are_durations, chain_adds_up }
 import ./src/circuit { Circuit }
 import ./src/factoring
 import ./src/merging

@@ -3,11 +3,15 @@
 
 import ./circuit { Circuit, links_lead_on }
 
+pub type Wait = Int where it >= 0
+
 pub data Chains {
+  // A chain may stop at one of these vertices, and add that vertex's wait to its length.
+  waits: Map<Int, Wait>,
   // For each vertex, the length of its longest chain. Durations can add up to more than an Int.
   lengths: List<i128>,
   // For each node, the vertex with the longest chain among those that it leads to. So for a
-  // vertex's start, that's the second in its chain.
+  // vertex's start, that's the second in its chain, unless its wait is longer.
   next: List<Int?>,
   // For each node, when it's visited. Ranks fall along each edge, which rules out a cycle.
   ranks: ProofOnly<List<Int>>,
@@ -16,7 +20,8 @@ pub data Chains {
 // Chains have no longest if they can go round a cycle.
 pub data OnCycle { vertex: Int }
 
-pub fn Chains.new(circuit: Circuit, durations: [Int]) -> Chains fails OnCycle {
+pub fn Chains.new(circuit: Circuit, durations: [Int], waits: Map<Int, Wait>) -> Chains
+    fails OnCycle {
   require durations.size == circuit.vertex_count, durations.all(duration => duration >= 0)
 
   claim if succeeds {
@@ -32,6 +37,7 @@ pub fn Chains.new(circuit: Circuit, durations: [Int]) -> Chains fails OnCycle {
 
   proof ranks_follow_links(circuit, order)
   var chains = Chains {
+    waits,
     lengths: List.filled(circuit.vertex_count, i128(0)),
     next: List<Int?>.filled(circuit.links.node_count, none),
     ranks: proof_only(ranks_in(order)),
@@ -54,8 +60,12 @@ fn Chains.visit(edit self, circuit: Circuit, durations: [Int], node: Int) {
 
   next = @best_from(circuit, node)
   @next[node] = next
-  if node < circuit.vertex_count { @lengths[node] = durations[node] + @length_from(next) }
+  if node < circuit.vertex_count {
+    @lengths[node] = durations[node] + max(i128(@wait_at(node)), @length_from(next))
+  }
 }
+
+pub fn Chains.wait_at(self, vertex: Int) -> Wait { @waits.get(vertex) else 0 }
 
 fn Chains.best_from(self, circuit: Circuit, node: Int) -> Int? {
   proved require 0 <= node < @ranks.size and @knows_next(circuit, @ranks[node])
@@ -82,13 +92,11 @@ fn Chains.length_from(self, first: Int?) -> i128 {
   if first is some(vertex) { @lengths[vertex] } else { 0 }
 }
 
-// The longest of all the chains. It's empty only if there are no vertices.
-pub fn Chains.longest(self) -> List<Int> {
-  claim @is_whole(result) and result.is_empty() == @lengths.is_empty()
-  claim if result.first() is some(first) { @lengths.get(first) == @lengths.max() }
+// A vertex's longest chain, if there are no waits.
+pub fn Chains.chain_from(self, first: Int?) -> List<Int> {
+  claim @is_whole(result) and result.first() == first
 
-  var chain = List<Int>(), next = @lengths.find_max_by(length => length)
-  spec first = next
+  var chain = List<Int>(), next = first
   while next is some(vertex) {
     invariant every at, each in chain {
       0 <= each < @next.size

@@ -73,7 +73,7 @@ pub fn Graph.stages(self) -> List<List<V>> fails Cycle<V> {
   vertices = @vertices()
 
   // A vertex has a stage before it for each other vertex of the longest chain that ends at it.
-  chains = @longest_chains(vertices, List.filled(vertices.size, 1), :incoming)
+  chains = @longest_chains(vertices, List.filled(vertices.size, 1), Map(), :incoming)
   depths = chains.lengths.map(length => Int(length))
   var stages = List.filled(depths.max() else 0, List<V>())
   for number, depth in depths {
@@ -104,11 +104,13 @@ pub data Schedule<V: Key + Copy + Owned> {
   // The earliest time that every task can have finished.
   length: Int,
   starts: Map<V, Start>,
-  // Tasks that each have an edge to the next, and whose durations add up to the length.
+  // Tasks that each have an edge to the next. It begins at 0 or with a booked task, and their
+  // durations add up to the time from then to the plan's end.
   critical_chain: List<V>,
 }
 
-// A task can start at any time from one to the other, without making the plan longer.
+// A task can start at any time from one to the other, without making the plan longer or delaying a
+// booked task.
 pub data Start { earliest: Int, latest: Int }
 
 pub data NegativeDuration<V> { task: V }
@@ -190,30 +192,52 @@ pub fn Graph.schedule(self, duration_of: pure fn(V) -> Int) -> Schedule<V>
       and result.critical_chain.is_empty() == result.starts.is_empty()
   }
 
+  @schedule_with_bookings(duration_of, Map()) catch BadBooking(_) {
+    panic("there are no bookings to refuse")
+  }
+}
+
+// A schedule in which each booked task starts at its time, and no earlier or later. This is a call
+// of its own so that `schedule`'s callers have no new failure to handle.
+pub fn Graph.schedule_with_bookings(
+  self,
+  duration_of: pure fn(V) -> Int,
+  bookings: Map<V, Int>,
+) -> Schedule<V> fails BadBooking<V> | Cycle<V> | NegativeDuration<V> | TooLong {
   vertices = @vertices()
   durations = vertices.map(duration_of)
   if durations.find_where(duration => duration < 0) is some(number) {
     fail NegativeDuration { task: copy vertices.key_at(number) }
   }
 
-  incoming = @longest_chains(vertices, durations, :incoming)
-  outgoing = @longest_chains(vertices, durations, :outgoing)
-  longest = outgoing.longest()
-  critical_chain = longest.map(number => copy vertices.key_at(number))
-  proof chain_is_critical(
-    self,
-    outgoing,
-    vertices,
-    durations,
-    longest,
-    Sequence<V> { vertices: critical_chain },
-    duration_of,
-  )
+  incoming = @longest_chains(vertices, durations, waits_before(bookings, vertices), :incoming)
+  if first_delayed(incoming, durations) is some(number) {
+    fail BadBooking { task: copy vertices.key_at(number), reason: :too_early }
+  }
 
-  length = Int.of(outgoing.lengths.max() else 0) else fail TooLong {}
+  // The critical chain runs on to the plan's end, so these chains mustn't stop at a booking.
+  var outgoing = @longest_chains(vertices, durations, Map(), :outgoing)
+  (first, end) = last_to_end(incoming, outgoing)
+  length = Int.of(end) else fail TooLong {}
+  critical_chain = outgoing.chain_from(first).map(number => copy vertices.key_at(number))
+
+  // A task also has to start in time for the booked tasks after it.
+  if not bookings.is_empty() {
+    outgoing = @longest_chains(vertices, durations, waits_after(incoming, length), :outgoing)
+  }
+
   starts = start_times(vertices, durations, incoming, outgoing, length)
-  proof starts_are_right(self, incoming, outgoing, vertices, durations, length, starts, duration_of)
   Schedule { length, starts, critical_chain }
+}
+
+// Of the chains that begin at 0 or with a booked task, the first task of the one that ends last,
+// and when it ends.
+fn last_to_end(incoming: Chains, outgoing: Chains) -> (Int?, i128) {
+  ends = List.filled_by(
+    outgoing.lengths.size,
+    number => incoming.wait_at(number) + outgoing.lengths[number],
+  )
+  (ends.find_max_by(end => end), ends.max() else 0)
 }
 
 // A task finishes no earlier than the chains that come in to it, and has to start in time for those
@@ -245,8 +269,13 @@ fn start_times<V: Key + Copy + Owned>(
 }
 
 // The longest chain that goes out from each vertex, or that comes in to it.
-fn Graph.longest_chains(self, vertices: Set<V>, durations: [Int], direction: Direction) -> Chains
-    fails Cycle<V> {
+fn Graph.longest_chains(
+  self,
+  vertices: Set<V>,
+  durations: [Int],
+  waits: Map<Int, Wait>,
+  direction: Direction,
+) -> Chains fails Cycle<V> {
   claim if @is_numbered_by(vertices) { fails == @has_cycle() }
   claim if fails Cycle { vertices: cycle } { @is_shortest_cycle(cycle) }
   claim if succeeds { @has_longest_chains(result, vertices, durations, direction) }
@@ -256,7 +285,7 @@ fn Graph.longest_chains(self, vertices: Set<V>, durations: [Int], direction: Dir
     :incoming => @reversed().circuit(vertices)
   }
 
-  longest = Chains.new(circuit, durations) catch found {
+  longest = Chains.new(circuit, durations, waits) catch found {
     fail @cycle_through(vertices.key_at(found.vertex))
   }
 

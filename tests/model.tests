@@ -115,6 +115,14 @@ pub fn dinner() -> Graph<Text> {
     .overlay(Graph<Text>.vertex("nap"))
 }
 
+pub table minutes(task: Str) -> Int {
+  "wash" => 2
+  "chop" => 5
+  "cook" => 30
+  "eat"  => 20
+  else   => 10
+}
+
 // The cycle 1, 2, 3, with one way in and one way out.
 pub fn roundabout() -> Graph<Int> {
   Graph<Int>.of_edges([(1, 2), (2, 3), (3, 1), (3, 4), (5, 1)])

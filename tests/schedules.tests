@@ -1,14 +1,6 @@
 import random
 import sumgraph { Cycle, Graph, NegativeDuration, Schedule, Start, TooLong }
-import ./model { Model, Recipe, dinner, random_plan, roundabout }
-
-table minutes(task: Str) -> Int {
-  "wash" => 2
-  "chop" => 5
-  "cook" => 30
-  "eat"  => 20
-  else   => 10
-}
+import ./model { Model, Recipe, dinner, minutes, random_plan, roundabout }
 
 test "only the tasks off the critical chain can start late" {
   schedule = dinner().schedule(task => minutes(task))
