@@ -38,6 +38,15 @@ fn check_like_numbers<V: Key + Copy + Owned>(
   expect starts == Map.of_pairs(
     numbered.schedule(n => Int(n != from)).starts.map((n, start) => (name(n), start))
   )
+
+  if numbered.has_vertex(to) {
+    booked = graph.schedule_with_bookings(_ => 1, Map.of_pairs([(b, 10)])).starts
+    expect booked == Map.of_pairs(
+      numbered
+        .schedule_with_bookings(_ => 1, Map.of_pairs([(to, 10)])).starts
+        .map((n, start) => (name(n), start))
+    )
+  }
 }
 
 data Task { name: Text, day: Int }
