@@ -60,6 +60,31 @@ fn fifty_layers() {
       and schedule.critical_chain.all(vertex => vertex % 7 == 6)
   })
 
+  check("a booking in layers", () => {
+    schedule = graph.schedule_with_bookings(vertex => vertex % 7, Map.of_pairs([
+      (0, 1000),
+    ])) catch _ {
+      return false
+    }
+
+    schedule.length == 1294
+      and schedule.critical_chain.size == 50
+      and schedule.critical_chain[0] == 0
+      and schedule.starts[0] == Start { earliest: 1000, latest: 1000 }
+      and schedule.starts[1] == Start { earliest: 0, latest: 999 }
+      and schedule.starts[499_999] == Start { earliest: 1288, latest: 1291 }
+  })
+
+  check("every task booked in layers", () => {
+    bookings = Map.of(numbers(0, 500_000), vertex => (vertex, vertex / 10_000 * 10))
+    schedule = graph.schedule_with_bookings(vertex => vertex % 7, bookings) catch _ { return false }
+    schedule.length == 496
+      and schedule.critical_chain.size == 1
+      and bookings.all(
+        (task, time) => schedule.starts[task] == Start { earliest: time, latest: time }
+      )
+  })
+
   looped = graph.overlay(Graph<Int>.edge(499_999, 0))
   check("cycle through layers", () => cycle_in(looped).size == 50)
 }
@@ -100,6 +125,13 @@ fn deep_nesting() {
   check("deep ancestors", () => graph.ancestors(2 * n - 1).size == 2 * n - 1)
   check("deep stages", () => stages_of(graph).size == n + 1)
   check("deep schedule", () => measure(graph) == (2 * (n + 1), n + 1))
+  check("deep booking", () => {
+    schedule = graph.schedule_with_bookings(_ => 2, Map.of_pairs([(1, 10)])) catch _ {
+      return false
+    }
+
+    schedule.length == 10 + 2 * n and schedule.starts[0] == Start { earliest: 0, latest: 8 }
+  })
 }
 
 // Each step of a long path leads to the same large product, which a search should pass just once.
