@@ -81,3 +81,11 @@ pub fn filter_edges_by_table(graph: Graph<Int>, kept: Set<(Int, Int)>) -> Graph<
 pub fn schedule_by_table(graph: Graph<Int>, durations: Map<Int, Int>) -> Schedule<Int> {
   graph.schedule(task => durations.get(task) else 0)
 }
+
+pub fn schedule_with_bookings_by_table(
+  graph: Graph<Int>,
+  durations: Map<Int, Int>,
+  bookings: Map<Int, Int>,
+) -> Schedule<Int> {
+  graph.schedule_with_bookings(task => durations.get(task) else 0, bookings)
+}

@@ -25,7 +25,9 @@ pub fn Chains.new(circuit: Circuit, durations: [Int], waits: Map<Int, Wait>) -> 
   require durations.size == circuit.vertex_count, durations.all(duration => duration >= 0)
 
   claim if succeeds {
-    result.adds_up(durations) and result.follows(circuit, durations)
+    identical(result.waits, waits)
+      and result.adds_up(durations)
+      and result.follows(circuit, durations)
   }
 
   order = circuit.links.reverse_toposort() catch cycle {
@@ -45,6 +47,7 @@ pub fn Chains.new(circuit: Circuit, durations: [Int], waits: Map<Int, Wait>) -> 
 
   for at, node in order {
     invariant chains.ranks == ranks_in(order) and chains.has_visited(circuit, durations, at)
+    invariant identical(chains.waits, waits)
 
     chains.visit(circuit, durations, node)
   }
@@ -57,6 +60,7 @@ fn Chains.visit(edit self, circuit: Circuit, durations: [Int], node: Int) {
   proved require @has_visited(circuit, durations, @ranks[node])
 
   claim @ranks == old @ranks and @has_visited(circuit, durations, @ranks[node] + 1)
+  claim identical(@waits, old @waits)
 
   next = @best_from(circuit, node)
   @next[node] = next
@@ -118,7 +122,7 @@ pub spec fn are_durations(durations: [Int], count: Int) -> Bool {
   durations.size == count and every duration in durations { duration >= 0 }
 }
 
-// Each vertex's length is its own duration, and the length of the next in its chain.
+// Each vertex's length is its own duration, and the longer of its wait and the next one's length.
 pub spec fn Chains.adds_up(self, durations: [Int]) -> Bool {
   count = durations.size
   @lengths.size == count and count <= @next.size and count <= @ranks.size and every x in 0..count {
@@ -130,9 +134,9 @@ spec fn Chains.adds_up_at(self, durations: [Int], x: Int) -> Bool {
   require 0 <= x < durations.size <= min(@next.size, @lengths.size)
 
   if @next[x] is some(y) {
-    0 <= y < durations.size and @lengths[x] == durations[x] + @lengths[y]
+    0 <= y < durations.size and @lengths[x] == durations[x] + max(@wait_at(x), @lengths[y])
   } else {
-    @lengths[x] == durations[x]
+    @lengths[x] == durations[x] + @wait_at(x)
   }
 }
 
@@ -144,7 +148,7 @@ pub spec fn Chains.is_whole(self, chain: [Int]) -> Bool {
 }
 
 pub proof fn chain_adds_up(chains: Chains, durations: [Int], chain: [Int]) {
-  require chains.adds_up(durations), chains.is_whole(chain)
+  require chains.adds_up(durations), chains.waits.is_empty(), chains.is_whole(chain)
   require chain.size > 0, chain[0] < durations.size
 
   claim every vertex in chain { vertex < durations.size }

@@ -153,13 +153,26 @@ pub spec fn Graph.is_tight(
   length: Int,
   duration_of: pure fn(V) -> Int,
 ) -> Bool {
+  @is_tight_around(starts, length, duration_of, Map())
+}
+
+// The same, of the tasks that aren't booked.
+pub spec fn Graph.is_tight_around(
+  self,
+  starts: Map<V, Start>,
+  length: Int,
+  duration_of: pure fn(V) -> Int,
+  bookings: Map<V, Int>,
+) -> Bool {
   every task, start in starts {
-    (start.earliest == 0 or any x, earlier in starts {
+    (bookings.has(task) or start.earliest == 0 or any x, earlier in starts {
       @is_edge(x, task) and earlier.earliest + duration_of(x) == start.earliest
     })
-      and (start.latest + duration_of(task) == length or any y, later in starts {
-        @is_edge(task, y) and start.latest + duration_of(task) == later.latest
-      })
+      and (bookings.has(task)
+        or start.latest + duration_of(task) == length
+        or any y, later in starts {
+          @is_edge(task, y) and start.latest + duration_of(task) == later.latest
+        })
   }
 }
 
@@ -192,6 +205,11 @@ pub fn Graph.schedule(self, duration_of: pure fn(V) -> Int) -> Schedule<V>
       and result.critical_chain.is_empty() == result.starts.is_empty()
   }
 
+  // So asking with no bookings changes nothing.
+  claim if succeeds {
+    identical(result, @schedule_with_bookings(duration_of, Map()))
+  }
+
   @schedule_with_bookings(duration_of, Map()) catch BadBooking(_) {
     panic("there are no bookings to refuse")
   }
@@ -204,6 +222,46 @@ pub fn Graph.schedule_with_bookings(
   duration_of: pure fn(V) -> Int,
   bookings: Map<V, Int>,
 ) -> Schedule<V> fails BadBooking<V> | Cycle<V> | NegativeDuration<V> | TooLong {
+  // A refusal's reason is true, and a plan that has one isn't scheduled.
+  claim if fails Cycle { vertices: cycle } { @is_shortest_cycle(cycle) }
+  claim if fails NegativeDuration { task } { @is_vertex(task) and duration_of(task) < 0 }
+  claim if fails TooLong {} {
+    any chain: Sequence<V> {
+      @is_chain(chain.vertices) and end_of(chain.vertices, duration_of, bookings) > Int.max_value()
+    }
+  }
+
+  claim if fails BadBooking { task, reason } {
+    bookings.get(task) is some(time) and match reason {
+      :unknown_task => not @is_vertex(task)
+      :negative_time => time < 0
+      :too_early => @is_held_past(task, time, duration_of, bookings)
+    }
+  }
+
+  claim if succeeds {
+    not @has_cycle() and every task, _ in result.starts { duration_of(task) >= 0 }
+  }
+
+  // Each booked task starts exactly at its time.
+  claim if succeeds {
+    every task, time in bookings {
+      result.starts.get(task) is some(start) and start.earliest == time and start.latest == time
+    }
+  }
+
+  claim if succeeds {
+    @is_workable(result.starts, result.length, duration_of)
+      and @is_tight_around(result.starts, result.length, duration_of, bookings)
+  }
+
+  // The chain shows that the plan can't be shorter.
+  claim if succeeds {
+    @is_chain(result.critical_chain)
+      and end_of(result.critical_chain, duration_of, bookings) == result.length
+      and result.critical_chain.is_empty() == result.starts.is_empty()
+  }
+
   vertices = @vertices()
   durations = vertices.map(duration_of)
   if durations.find_where(duration => duration < 0) is some(number) {
@@ -212,14 +270,36 @@ pub fn Graph.schedule_with_bookings(
 
   incoming = @longest_chains(vertices, durations, waits_before(bookings, vertices), :incoming)
   if first_delayed(incoming, durations) is some(number) {
+    proof chain_holds_up(
+      self,
+      incoming,
+      vertices,
+      durations,
+      duration_of,
+      bookings,
+      number,
+      incoming.wait_at(number),
+    )
     fail BadBooking { task: copy vertices.key_at(number), reason: :too_early }
   }
 
   // The critical chain runs on to the plan's end, so these chains mustn't stop at a booking.
   var outgoing = @longest_chains(vertices, durations, Map(), :outgoing)
   (first, end) = last_to_end(incoming, outgoing)
+  longest = outgoing.chain_from(first)
+  critical_chain = longest.map(number => copy vertices.key_at(number))
+  proof chain_is_critical(
+    self,
+    outgoing,
+    vertices,
+    durations,
+    longest,
+    Sequence<V> { vertices: critical_chain },
+    duration_of,
+  )
+
   length = Int.of(end) else fail TooLong {}
-  critical_chain = outgoing.chain_from(first).map(number => copy vertices.key_at(number))
+  proof all_chains_fit(self, incoming, outgoing, vertices, durations, :incoming, length)
 
   // A task also has to start in time for the booked tasks after it.
   if not bookings.is_empty() {
@@ -227,12 +307,22 @@ pub fn Graph.schedule_with_bookings(
   }
 
   starts = start_times(vertices, durations, incoming, outgoing, length)
+  proof starts_are_right(
+    self, incoming, outgoing, vertices, durations, length, starts, duration_of, bookings,
+  )
   Schedule { length, starts, critical_chain }
 }
 
 // Of the chains that begin at 0 or with a booked task, the first task of the one that ends last,
 // and when it ends.
 fn last_to_end(incoming: Chains, outgoing: Chains) -> (Int?, i128) {
+  claim every x, length in outgoing.lengths { incoming.wait_at(x) + length <= result.1 }
+  claim if result.0 is some(x) {
+    0 <= x < outgoing.lengths.size and incoming.wait_at(x) + outgoing.lengths[x] == result.1
+  } else {
+    outgoing.lengths.is_empty() and result.1 == 0
+  }
+
   ends = List.filled_by(
     outgoing.lengths.size,
     number => incoming.wait_at(number) + outgoing.lengths[number],
@@ -279,6 +369,7 @@ fn Graph.longest_chains(
   claim if @is_numbered_by(vertices) { fails == @has_cycle() }
   claim if fails Cycle { vertices: cycle } { @is_shortest_cycle(cycle) }
   claim if succeeds { @has_longest_chains(result, vertices, durations, direction) }
+  claim if succeeds { identical(result.waits, waits) }
 
   circuit = match direction {
     :outgoing => @circuit(vertices)
