@@ -255,6 +255,7 @@ proof fn chain_holds_up<V: Key + Copy + Owned>(
   if incoming.next[x] is some(y) {
     previous = vertices.key_at(y)
     if incoming.wait_at(y) + durations[y] > time {
+      // The predecessor ends too late even if it starts at 0 or its booked time.
       chain_is_found(graph, Sequence<V> { vertices: [previous] }, task, time, duration_of, bookings)
     } else {
       chain_holds_up(

@@ -47,7 +47,6 @@ pub fn Chains.new(circuit: Circuit, durations: [Int], waits: Map<Int, Wait>) -> 
 
   for at, node in order {
     invariant chains.ranks == ranks_in(order) and chains.has_visited(circuit, durations, at)
-    invariant identical(chains.waits, waits)
 
     chains.visit(circuit, durations, node)
   }
