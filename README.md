@@ -34,7 +34,7 @@ Graphs are values, and each edit returns a new one. A graph's `size()` is how ma
 | Ask about vertices | `is_empty`, `has_vertex`, `vertices`, `successors`, `predecessors` |
 | Ask about edges | `has_edge`, `edge_count`, `each_edge`, `edges` |
 | Follow routes | `descendants`, `ancestors`, `shortest_route` |
-| Put tasks in order | `stages`, `schedule` |
+| Put tasks in order | `stages`, `schedule`, `schedule_with_bookings` |
 | Compare, however they were written | `==`, `is_subgraph_of` |
 | Substitute | `substitute`, `map`, `replace_vertex`, `replace_edge` |
 | Merge | `merge_vertices`, `contract_edge` |
@@ -87,11 +87,49 @@ fn main() {
 
 Routes work on any graph. If there's a cycle, `stages` and `schedule` fail with a `Cycle`, which lists the distinct `vertices` of a shortest cycle through the first of them. `schedule` also fails with `NegativeDuration`, which names the `task`, or with `TooLong` if the length wouldn't fit in an Int. Where routes, chains, cycles or reasons tie, you get any one.
 
+### Booking a task for a set time
+`schedule_with_bookings` also takes a Map from tasks to their start times. The bookings belong to that one call, and with none it gives just what `schedule` does.
+
+```stet
+import me/sumgraph { BadBooking, Graph }
+
+fn main() {
+  dinner = Graph<Text>.of_vertices(["wash", "chop"])
+    .connect(Graph<Text>.edge("cook", "eat"))
+    .overlay(Graph<Text>.vertex("nap"))
+
+  minutes =
+    Map<Text, Int>.of_pairs([("wash", 2), ("chop", 5), ("cook", 30), ("eat", 20), ("nap", 10)])
+
+  bookings = Map<Text, Int>.of_pairs([("eat", 60)])
+  plan = dinner.schedule_with_bookings(task => minutes[task], bookings) catch BadBooking(bad) {
+    match bad.reason {
+      :unknown_task => Console.print("{bad.task} isn't part of dinner")
+      :negative_time => Console.print("{bad.task} can't start before 0")
+      :too_early => Console.print("book {bad.task} for later")
+    }
+
+    return
+  }
+
+  Console.print("{plan.length}")  // 80
+  Console.print("{plan.critical_chain}")  // ["eat"]
+  for task in ["cook", "eat"] {
+    start = plan.starts[task]
+    Console.print("{task}: {start.earliest} to {start.latest}")  // cook: 5 to 30, and eat: 60 to 60
+  }
+}
+```
+
+- A booked task's time is both its `earliest` and its `latest` start. The tasks after it wait for it to finish, and those before it have to start in time for it.
+- The `length` is still counted from 0, waiting included. The `critical_chain` begins at 0 or with a booked task, and adds up to the time from then to the plan's end.
+- A booking that can't be accepted fails with `BadBooking`, which has the `task` and the `reason`. It's `:too_early` if the task's predecessors can't all have finished by then, so booking eat at 34 is refused, and at 35 it isn't. That may be because one of them is booked too. The call can also fail in each way that `schedule` can.
+
 ## What things cost
 - **Most calls read the whole expression** once or a few times, whatever the number of edges. That includes `has_edge`, so to go through a large graph's edges, use `each_edge`.
 - **Building a graph a piece at a time is cheap,** as in `graph = graph.overlay(piece)`, and there's no limit on nesting.
 - **`==`, `is_subgraph_of` and `edge_count` don't list edges,** and their memory follows the size. They handle ten billion edges in under a second, however the expression is nested. They're slower if the same vertices are in several large products in unrelated orders: two cliques of the same 200,000 vertices, one of them shuffled, take 3 to 8 seconds. With many such products, the time can approach the size times the number of vertices.
-- **Routes, stages and schedules don't list edges.** Their memory follows the size, and so does their time, or at worst the size times its logarithm. On a million entries that stand for 4.9 billion edges, a call takes 0.1 to 0.3 seconds, and about 200 MB. Twenty million such entries take up to 8 seconds and under 4 GB, and five million random edges take up to 10 seconds. Each call reads the whole expression, even for a short route, so ask `descendants` once and not `shortest_route` for each vertex. `schedule` asks for each task's duration once.
+- **Routes, stages and schedules don't list edges.** Their memory follows the size, and so does their time, or at worst the size times its logarithm. On a million entries that stand for 4.9 billion edges, a call takes 0.1 to 0.3 seconds, and about 200 MB. Twenty million such entries take up to 8 seconds and under 4 GB, and five million random edges take up to 10 seconds. Each call reads the whole expression, even for a short route, so ask `descendants` once and not `shortest_route` for each vertex. `schedule` asks for each task's duration once. With bookings it takes about half as long again and a sixth more memory, plus a little for each booking.
 - **`each_edge`, `edges` and `filter_edges` visit every edge.** `filter_edges` may ask about one several times, and for each product that makes it. It takes up to about half a second for a dense graph of a million edges, where a filter with no pattern is slowest, and a few seconds for a million entries.
 - **An edit to one edge reads the whole expression,** but only rewrites it around that edge. A thousand edits to a thousand-by-thousand biclique take a few seconds at most.
 - **`substitute` copies a vertex's graph for each mention of it,** so simplify a list of edges first. `replace_vertex` makes at most three copies, unless a copy for each mention is smaller.
@@ -124,6 +162,7 @@ The proofs are for graphs of Int, and for graphs of Text as far as the demo uses
 - `stages` has each vertex once, after all its predecessors, and either in the first stage or just after one of them. No stage is empty. It's refused exactly when the graph has a cycle.
 - A schedule has each task once, and none starts before its predecessors are done, whether all start at their earliest or at their latest. They all fit within the length, and none could start earlier or later. The critical chain is in the graph and adds up to the length, so the plan can't be shorter.
 - A graph with a cycle or a negative duration is never scheduled, and each refusal is true. Its cycle is in the graph, has distinct vertices and is a shortest through the first. Its task has a negative duration, or some chain adds up to more than an Int holds.
+- With bookings, each booked task's earliest and latest start are exactly its time, and all that's said above of a schedule holds, with two changes. It's the tasks that aren't booked that could start no earlier or later, and a chain's total includes the time that its first task is booked for. A refused booking is one that was given, and its reason is true. If it's too early, some chain of the task's predecessors can't end by then. Whenever `schedule` gives a schedule, `schedule_with_bookings` gives the very same one with no bookings.
 - `simplified` returns a smaller expression, or the very one that it was given.
 - One edit changes the size as the table says. A vertex's degree is its number of successors plus its number of predecessors, and is at most twice the size.
 
@@ -140,10 +179,10 @@ The proofs are for graphs of Int, and for graphs of Text as far as the demo uses
 **Checked on every call:** that `simplified` keeps the graph. It compares its result with the original by the proved `==`, and would panic if they differed, so it can't return another graph. That its rules never cause that panic is only tested, a rule at a time. Likewise a refusal's cycle is found by the proved `shortest_route`, from a vertex that an unproved search says is on one. It would panic if that vertex weren't, and that it never does is only tested.
 
 **Only tested:**
-- **Time and memory,** and so that an edge test never expands the graph. A test runs `has_edge` on 400 million edges under limits on both. test/scale.stet does so for queries and edits on ten billion edges, and names the check that goes over. test/plans.stet does so for routes, stages and schedules. tests/costs.tests limits the time to count, compare and simplify deep expressions of generated shapes.
+- **Time and memory,** and so that an edge test never expands the graph. A test runs `has_edge` on 400 million edges under limits on both. test/scale.stet does so for queries and edits on ten billion edges, and names the check that goes over. test/plans.stet does so for routes, stages and schedules, with and without bookings. tests/costs.tests limits the time to count, compare and simplify deep expressions of generated shapes.
 - **That a dense graph stays compact through many exceptions.** The proved limits are for one edit. tests/compactness.tests holds generated shapes, runs of edits and filters to about the sizes given above, and test/exceptions.stet makes a thousand exceptions to a million edges.
 - **That nesting doesn't overflow the stack,** apart from `has_edge`. test/scale.stet and test/plans.stet run expressions nested 200,000 deep.
 - **That the other calls end without a panic.**
 - **`fold`,** against a model that lists every edge. The proved calls are tested against that model too.
 - **The order within a stage,** against that model.
-- **By examples:** printing, the order of `vertices`, and what `simplified` finds.
+- **By examples:** printing, the order of `vertices`, that a schedule keeps choosing the same one of several critical chains, and what `simplified` finds.
