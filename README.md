@@ -150,7 +150,7 @@ A filter can reject any number of edges and stay compact, if it goes by the orde
 Scattered exceptions do add up: filtering out 10,000 of that biclique's edges gives 240,000 entries. A filter that keeps edges with no pattern can give about an entry for each.
 
 ## What's proved
-The proofs are for graphs of Int, and for graphs of Text as far as the demo uses them. Other vertex types are only tested. The proofs cover the calls that return, and closures that can't panic.
+The proofs are for graphs of Int. Text is proved only for the demo's own calls, which make no bookings, and other vertex types are only tested. The proofs say what a call gives if it returns, and take it that your closures don't panic. They say nothing of time or memory.
 - `overlay`, `connect` and the calls that make a graph give exactly the vertices and edges that they should.
 - `==` is true exactly when two graphs have the same vertices and edges, and `is_subgraph_of` exactly when the second has all of the first's.
 - Connecting distributes over overlaying on both sides, so the two ways of writing it are `==`. The algebra's other laws are in proved.stet.
@@ -160,11 +160,18 @@ The proofs are for graphs of Int, and for graphs of Text as far as the demo uses
 - Every call that substitutes, merges, filters or reverses makes the change that was asked for, and no other.
 - `descendants` and `ancestors` give exactly the vertices at the other end of a route. `shortest_route` gives a route that's in the graph and has the fewest edges, and gives none only if there's none.
 - `stages` has each vertex once, after all its predecessors, and either in the first stage or just after one of them. No stage is empty. It's refused exactly when the graph has a cycle.
-- A schedule has each task once, and none starts before its predecessors are done, whether all start at their earliest or at their latest. They all fit within the length, and none could start earlier or later. The critical chain is in the graph and adds up to the length, so the plan can't be shorter.
-- A graph with a cycle or a negative duration is never scheduled, and each refusal is true. Its cycle is in the graph, has distinct vertices and is a shortest through the first. Its task has a negative duration, or some chain adds up to more than an Int holds.
-- With bookings, each booked task's earliest and latest start are exactly its time, and all that's said above of a schedule holds, with two changes. It's the tasks that aren't booked that could start no earlier or later, and a chain's total includes the time that its first task is booked for. A refused booking is one that was given, and its reason is true. If it's too early, some chain of the task's predecessors can't end by then. Whenever `schedule` gives a schedule, `schedule_with_bookings` gives the very same one with no bookings.
-- `simplified` returns a smaller expression, or the very one that it was given.
-- One edit changes the size as the table says. A vertex's degree is its number of successors plus its number of predecessors, and is at most twice the size.
+- A schedule has each task once, and all fit between 0 and its length. None starts before its predecessors are done, whether all start at their earliest or all at their latest.
+- Each booked task's earliest and latest start are exactly its time.
+- A task that isn't booked can't start before its earliest. Starting it after its latest would delay a booked task or the plan's end.
+- The critical chain is in the graph. It begins at 0 or at its first task's booked time, and its durations fill the time from then to the plan's end, so the plan can't be shorter.
+- A plan with a cycle or a negative duration is never scheduled, and a plan is refused only for a true reason:
+  - A `Cycle` is in the graph, has distinct vertices and is a shortest through the first of them.
+  - A `NegativeDuration` names a task that has one.
+  - `TooLong` means that some chain of tasks would end after the largest Int.
+  - A `BadBooking` names a task that you booked, and its reason is true. `:too_early` means that some chain of tasks before it can't end in time.
+- Whenever `schedule` gives a schedule, `schedule_with_bookings` gives the very same one with no bookings.
+- `simplified` returns a smaller expression, or the very one that it was given. That it finds a smaller one is only tested.
+- One edit changes the size as the table says. No limit is proved for `filter_edges`. A vertex's degree is its number of successors plus its number of predecessors, and is at most twice the size.
 
 | After | The size is |
 |-|-|
@@ -176,11 +183,13 @@ The proofs are for graphs of Int, and for graphs of Text as far as the demo uses
 | `reverse_edge` | at most four times what it was, plus 2 |
 | `replace_edge` | at most four times what it was, plus 2, plus twice the size of the new graph |
 
-**Checked on every call:** that `simplified` keeps the graph. It compares its result with the original by the proved `==`, and would panic if they differed, so it can't return another graph. That its rules never cause that panic is only tested, a rule at a time. Likewise a refusal's cycle is found by the proved `shortest_route`, from a vertex that an unproved search says is on one. It would panic if that vertex weren't, and that it never does is only tested.
+**Checked on every call.** If either check failed, the call would panic and not give a wrong answer. That they never fail is only tested.
+- **That `simplified` keeps the graph.** It compares its result with the original by the proved `==`.
+- **That the vertex blamed for a cycle is on one.** The proved `shortest_route` has to find the cycle before it's reported.
 
 **Only tested:**
 - **Time and memory,** and so that an edge test never expands the graph. A test runs `has_edge` on 400 million edges under limits on both. test/scale.stet does so for queries and edits on ten billion edges, and names the check that goes over. test/plans.stet does so for routes, stages and schedules, with and without bookings. tests/costs.tests limits the time to count, compare and simplify deep expressions of generated shapes.
-- **That a dense graph stays compact through many exceptions.** The proved limits are for one edit. tests/compactness.tests holds generated shapes, runs of edits and filters to about the sizes given above, and test/exceptions.stet makes a thousand exceptions to a million edges.
+- **That a dense graph stays compact through many exceptions.** The proved limits are for one edit, and would let a run of edits list every edge. tests/compactness.tests holds generated shapes, runs of edits and filters to about the sizes given above, and test/exceptions.stet makes a thousand exceptions to a million edges. They begin with a finished graph, and try only a few patterns of filter. Making exceptions between calls of `connect` can list the edges, and so can some simple filters (see REVIEWS.md).
 - **That nesting doesn't overflow the stack,** apart from `has_edge`. test/scale.stet and test/plans.stet run expressions nested 200,000 deep.
 - **That the other calls end without a panic.**
 - **`fold`,** against a model that lists every edge. The proved calls are tested against that model too.
