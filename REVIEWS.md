@@ -47,3 +47,50 @@ These are gaps that README.md names or allows, and that could hurt a user.
 - **Must a run of filters be as compact as one filter?** From the biclique of `0..1000` before `1000..2000`, drop the edges from each of `0..500` to the odd targets. One filter gives 3,500 entries. A filter for each source gives 262,218, for 750,000 edges.
 - **Must a filter stay compact whatever order the vertices were written in?** On that biclique, keeping `a + 1000 < b` gives 17,170 entries, or 252,000 if the two lists were shuffled. The package's own edits can spoil the order too. That filter and then `a % 7 != b % 7` give 39,703 entries, and the other way round 166,154.
 - **May `simplified` take this long?** 40,000 random products over 80 vertices take 32 s, and four times as long for twice as many, as README.md warns. The overlay of 600 copies of a clique of 1,000, each without one vertex, takes about 50 s.
+
+## 2027-01-09, at ec19555
+A second review, of what the first left out. I found two more bugs, one of size and one of time, and no wrong answer or panic. The code hasn't changed, so the two above are still open.
+
+Tried, from optimized importing projects that aren't committed:
+- Queries, edits and schedules on 12 types of vertex, including variants, optionals, lists and the extreme Ints, and `stet release` of that importer. Graphs inside lists, tuples and Maps compare by their vertices and edges.
+- 30,000 expressions that reuse and edit their own parts. A separate model read each printed expression, and agreed on its edges, its size, the order of its vertices and its simplified form.
+- The time and size of some 80 shapes and runs: plans nested in plans, unrelated graphs overlaid, hubs, grids, edits that undo each other, edits between calls of `simplified`, and graphs grown in a field or a closure.
+
+### Bug 3: putting a plan inside another doubles its size at each level
+Each level is a setup task, then the plan so far, then a cleanup task:
+
+```stet
+var plan = Graph<Int>.vertex(0)
+for i in 1..=23 {
+  plan = Graph<Int>.path([2 * i - 1, -1, 2 * i]).replace_vertex(-1, plan)
+}
+```
+
+- **Right:** a few hundred entries, at once. The graph has 47 vertices and 1,058 edges, so even a list of its edges is 2,116 entries. The same replacements made from the outermost level inward give an `==` graph of 322. Rule 8 says that an edit to vertices keeps a graph compact. Each step is within rule 9's three copies, but no owner would want what they add up to.
+- **It gave:** 25,165,822 entries. `schedule` then took 18 s and `==` 11 s. `simplified` took 87 s and saved nothing. The run needed 5.5 GB, and each further level doubles the size.
+
+| Each level | Levels | Vertices | Edges | Entries |
+|-|-|-|-|-|
+| As above | 10 | 21 | 200 | 3,070 |
+| As above | 20 | 41 | 800 | 3,145,726 |
+| `Graph<Int>.edge(2 * i - 1, 2 * i).replace_edge(2 * i - 1, 2 * i, plan)` | 20 | 41 | 800 | 5,242,876 |
+| `replace_vertex`, with two listed edges into -1 and one out | 10 | 31 | 435 | 147,621 |
+| `replace_vertex`, with two in and two out, which stays compact | 30 | 121 | 7,080 | 1,891 |
+
+### Bug 4: `simplified` takes minutes on two unrelated graphs that each take seconds
+
+```stet
+dense = Graph.clique(0..1000).filter_edges((a, b) => a * b % 101 != 7)
+long = Graph.path(10_000..510_000)
+dense.overlay(long).simplified()
+```
+
+- **Right:** about 7 s. The two share no vertex. `dense.simplified()` takes 3.8 s and `long.simplified()` 3.3 s, and their overlay is an `==` graph of 1,101,217 entries. README.md gives 15 to 40 s for up to a million random edges, which is nearly twice this size.
+- **It took** 178 s, to give 1,100,861 entries.
+
+It's the same with README.md's own biclique that lacks 1,000 scattered edges (`b != 1000 + 37 * a % 1000`), where it suggests `simplified`. That takes 1 s alone, and 81 s beside the path. A list of random edges among 700 vertices takes 7.5 s alone, and about two minutes beside the path.
+
+### For the owner to decide
+These are gaps that README.md names, and that could hurt a user.
+- **May counting and comparing take as long as the edges on a grid?** Put a million tasks in 1,000 rows and 1,000 columns, and overlay a clique for each row and each column, as when tasks are in order both within a job and on a machine. That's two million entries for a billion edges. `edge_count` takes about 17 s, and `==` about 40 s even with the same expression on both sides. `schedule` takes about 1 s.
+- **May a long run of single edits be this slow?** 3,000 scattered calls of `remove_edge` on the thousand-by-thousand biclique take 16 s. Removing one edge from each source, and after each replacing that source with a path of five, takes about a minute.
