@@ -182,6 +182,8 @@ pub fn Graph.reverse_edge(self, from: V, to: V) -> Graph<V> {
 // of those to `to`.
 pub fn Graph.replace_edge(self, from: V, to: V, between: Graph<V>) -> Graph<V> {
   claim result.size() <= 4 * @size() + 2 + 2 * between.size()
+  claim result.size()
+    <= @remove_edge(from, to).size() + 2 + between.size() + between.vertices().size
   claim if not @is_edge(from, to) { identical(result, self) }
   claim every x: V {
     result.is_vertex(x) == (@is_vertex(x) or (@is_edge(from, to) and between.is_vertex(x)))

@@ -127,6 +127,8 @@ pub fn Graph.remove_vertex(self, vertex: V) -> Graph<V> {
 pub fn Graph.replace_vertex(self, vertex: V, replacement: Graph<V>) -> Graph<V> {
   claim result.size() <= @size() + @mentions_of(vertex) * (replacement.size() - 1)
   claim result.size() <= @size() + @degree(vertex) + 3 * replacement.size()
+  claim result.size()
+    <= @size() + @degree(vertex) + replacement.size() + 3 * replacement.vertices().size
   claim every x: V {
     result.is_vertex(x)
       == ((@is_vertex(x) and x != vertex) or (@is_vertex(vertex) and replacement.is_vertex(x)))

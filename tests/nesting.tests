@@ -1,5 +1,6 @@
 // Puts one plan inside another, level after level.
 import sumgraph { Graph }
+import ./model { Recipe }
 
 type Way = for_vertex | for_edge
 
@@ -40,4 +41,20 @@ test "so does a task with two setup tasks at each level" {
   }
 
   expect plan.vertices().size == 31 and plan.edge_count() == 435
+}
+
+// A level's own tasks cost at most four times their size, and the plan inside it at most three
+// entries for each task. So the size can't grow faster than the square of the levels.
+test "no outer plan multiplies the size at each level" (recipe: Recipe, way: Way) {
+  var plan = Graph<Int>.vertex(0), limit = 1
+  for level in 1..=20 {
+    outer = recipe.graph().overlay(Graph<Int>.edge(0, 1)).map(task => 6 * level + task)
+    limit += 4 * outer.size() + 2 + 3 * plan.vertices().size
+    plan = match way {
+      :for_vertex => outer.replace_vertex(6 * level, plan)
+      :for_edge => outer.replace_edge(6 * level, 6 * level + 1, plan)
+    }
+
+    expect plan.size() <= limit
+  }
 }
