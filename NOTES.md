@@ -9,7 +9,7 @@
 6. However deeply my expression is nested, it doesn't overflow the stack.
 7. Making exceptions to a dense graph, one at a time or all at once, doesn't turn it into a list of its edges. Its size follows the expression that I began with and the exceptions that I made, without my calling `simplified`. A filter that keeps edges with no pattern may still give a long expression.
 8. An edit to vertices keeps a dense graph compact, and never lists its edges. The exception is `substitute`, which copies a vertex's graph for each mention of that vertex.
-9. Replacing a vertex with a graph adds no more to the size than that vertex's degree and three copies of that graph. It only makes more copies if the result is then smaller, and is never larger than with a copy for each mention.
+9. Putting one plan inside another, level after level, never multiplies the size at each level. Replacing a vertex with a graph adds no more to the size than that vertex's degree, one copy of that graph, and three mentions of each of its vertices. Nor does it add more than the degree and three copies, and it's never larger than with a copy for each mention. Replacing an edge adds no more than that copy and those mentions, plus two entries, to what removing the edge gives. This doesn't cover `substitute` (rule 8).
 10. Stages and schedules have every task once, and never start one before its predecessors are done.
 11. Each route, chain or cycle that I'm given is really in my graph, and I'm told that there's no route only when there's none.
 12. Asking for routes, stages or a schedule never lists the edges. Time and memory follow the expression's size.

@@ -132,7 +132,7 @@ fn main() {
 - **Routes, stages and schedules don't list edges.** Their memory follows the size, and so does their time, or at worst the size times its logarithm. On a million entries that stand for 4.9 billion edges, a call takes 0.1 to 0.3 seconds, and about 200 MB. Twenty million such entries take up to 8 seconds and under 4 GB, and five million random edges take up to 10 seconds. Each call reads the whole expression, even for a short route, so ask `descendants` once and not `shortest_route` for each vertex. `schedule` asks for each task's duration once. With bookings it takes about half as long again and a sixth more memory, plus a little for each booking.
 - **`each_edge`, `edges` and `filter_edges` visit every edge.** `filter_edges` may ask about one several times, and for each product that makes it. It takes up to about half a second for a dense graph of a million edges, where a filter with no pattern is slowest, and a few seconds for a million entries.
 - **An edit to one edge reads the whole expression,** but only rewrites it around that edge. A thousand edits to a thousand-by-thousand biclique take a few seconds at most.
-- **`substitute` copies a vertex's graph for each mention of it,** so simplify a list of edges first. `replace_vertex` makes at most three copies, unless a copy for each mention is smaller.
+- **`substitute` copies a vertex's graph for each mention of it,** so simplify a list of edges first. To nest plans, use `replace_vertex` or `replace_edge`, which add little more than one copy.
 - **`simplified` is the slowest.** It takes about a second to turn a million listed edges into one product, and 15 to 40 seconds for half a million to a million random edges. If tens of thousands of products share a few dozen vertices, its time grows with the square of their number.
 
 ## Exceptions to a dense graph
@@ -178,10 +178,10 @@ The proofs are for graphs of Int. Text is proved only for the demo's own calls, 
 | `map`, `merge_vertices`, `reversed` | the same |
 | `filter_vertices`, `remove_vertex` | no larger |
 | `substitute` | what it is with each mention of a vertex replaced by that vertex's graph |
-| `replace_vertex` | no larger than `substitute` would make it, and larger than it was by at most the vertex's degree, plus three times the size of the new graph |
+| `replace_vertex` | no larger than `substitute` would make it, and larger than it was by at most the vertex's degree, plus the size of the new graph, plus the lesser of twice that size and three times its number of vertices |
 | `remove_edge`, `contract_edge` | at most four times what it was |
 | `reverse_edge` | at most four times what it was, plus 2 |
-| `replace_edge` | at most four times what it was, plus 2, plus twice the size of the new graph |
+| `replace_edge` | at most four times what it was, plus 2, plus twice the size of the new graph. It's also at most what `remove_edge` gives, plus 2, plus the new graph's size and its number of vertices |
 
 **Checked on every call.** If either check failed, the call would panic and not give a wrong answer. That they never fail is only tested.
 - **That `simplified` keeps the graph.** It compares its result with the original by the proved `==`.

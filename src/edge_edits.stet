@@ -202,9 +202,7 @@ pub fn Graph.replace_edge(self, from: V, to: V, between: Graph<V>) -> Graph<V> {
   }
 
   if not @has_edge(from, to) { return self }
-  @remove_edge(from, to)
-    .overlay(Graph<V>.vertex(from).connect(between))
-    .overlay(between.connect(Graph<V>.vertex(to)))
+  @remove_edge(from, to).overlay(between.linked([from], [to]))
 }
 
 // Removes an edge, and merges `to` into `from`. An edge in the other direction becomes a loop.

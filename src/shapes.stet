@@ -53,7 +53,7 @@ pub fn Graph.biclique(sources: [V], targets: [V]) -> Graph<V> {
 // This graph, with an edge from each of the sources to each of its vertices, and from each of those
 // to each of the targets.
 fn Graph.linked(take self, sources: [V], targets: [V]) -> Graph<V> {
-  claim result.size() <= sources.size + 2 * @size() + targets.size
+  claim result.size() <= sources.size + @size() + @vertices().size + targets.size
   claim every x: V {
     result.is_vertex(x) == (sources.has(x) or @is_vertex(x) or targets.has(x))
   }

@@ -145,20 +145,23 @@ pub fn Graph.replace_vertex(self, vertex: V, replacement: Graph<V>) -> Graph<V> 
     }
   }
 
-  // With more mentions than the copies that `replace_apart` makes, the smaller result wins.
+  // A few copies are fine if they're little more than lists of their vertices. Otherwise the
+  // smaller result wins, since copies of a plan that was itself made of copies would multiply.
   mentions = @count_mentions(vertex)
-  if mentions > 3 {
+  copies = mentions * (replacement.size() - 1)
+  if mentions > 3 or copies > replacement.size() + 3 * replacement.vertices().size {
     apart = @replace_apart(vertex, replacement)
-    if apart.size() <= @size() + mentions * (replacement.size() - 1) { return apart }
+    if apart.size() <= @size() + copies { return apart }
   }
 
   @substitute(each => if each == vertex { copy replacement } else { Graph<V>.vertex(each) })
 }
 
 // Takes the vertex out of the expression, and links its neighbors to the replacement separately.
-// That takes at most three copies of it: for the edges in, for the edges out and for a loop.
+// That takes one copy of it, and a list of its vertices for the edges out and another for a loop.
 fn Graph.replace_apart(self, vertex: V, replacement: Graph<V>) -> Graph<V> {
-  claim result.size() <= @size() + @degree(vertex) + 3 * replacement.size()
+  claim result.size()
+    <= @size() + @degree(vertex) + replacement.size() + 2 * replacement.vertices().size
   claim every x: V {
     result.is_vertex(x) == ((@is_vertex(x) and x != vertex) or replacement.is_vertex(x))
   }
