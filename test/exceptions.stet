@@ -1,19 +1,7 @@
 // Makes a thousand exceptions to graphs of a million edges or more, and checks that they stay
 // compact.
 import sumgraph { Graph }
-import tasks
-
-fn numbers(from: Int, count: Size) -> List<Int> { List.filled_by(count, i => from + i) }
-
-// A script isn't optimized, so a run that takes a minute here takes a user well under that.
-fn check(what: Str, holds: concurrent fn() -> Bool) {
-  limits = tasks.Limits { cpu: :total(60s) }
-  is_right = tasks.isolated(limits: limits, holds) catch tasks.StopReport(report) {
-    panic("stopped: {what}: {report}")
-  }
-
-  if not is_right { panic("wrong: {what}") }
-}
+import ./support/checking { check, numbers }
 
 fn thousand_before_thousand() -> Graph<Int> {
   Graph.biclique(numbers(0, 1000), numbers(1000, 1000))
