@@ -18,19 +18,28 @@ table Width | vertices: Int {
 
 data Shape { pattern: Pattern, width: Width, has_repeats: Bool }
 
-fn Shape.graph(self) -> Graph<Int> {
+fn Shape.level_count(self) -> Int { vertex_count / @width.vertices }
+
+fn Shape.vertices_at(self, level: Int) -> List<Int> {
+  distinct = if @has_repeats { vertex_count * 2 / 3 } else { vertex_count }
+  List.filled_by(@width.vertices, i => (level * @width.vertices + i) % distinct)
+}
+
+fn Shape.with_level(self, take graph: Graph<Int>, level: Int) -> Graph<Int> {
+  part = Graph.of_vertices(@vertices_at(level))
+  if level == 0 { return part }
+
   var layers = copy @pattern
   layers.insert(0, Layer { is_product: true, is_on_left: false })
-  width = @width.vertices
-  var graph = Graph.of_vertices(List.filled_by(width, i => i))
-  for level in 1..vertex_count / width {
-    layer = layers[(level - 1) % layers.size]
-    part = Graph.of_vertices(List.filled_by(width, i => level * width + i))
-    (left, right) = if layer.is_on_left { (part, graph) } else { (graph, part) }
-    graph = if layer.is_product { left.connect(right) } else { left.overlay(right) }
-  }
+  layer = layers[(level - 1) % layers.size]
+  (left, right) = if layer.is_on_left { (part, graph) } else { (graph, part) }
+  if layer.is_product { left.connect(right) } else { left.overlay(right) }
+}
 
-  if @has_repeats { graph.map(vertex => vertex % (vertex_count * 2 / 3)) } else { graph }
+fn Shape.graph(self) -> Graph<Int> {
+  var graph = Graph<Int>.empty()
+  for level in 0..@level_count() { graph = @with_level(graph, level) }
+  graph
 }
 
 type Spread = scattered | in_step | few_sources | few_targets
@@ -68,6 +77,15 @@ fn Shape.allows(self, graph: Graph<Int>, exception_count: Int) -> Bool {
 
 type Edit = remove | reverse | replace | contract
 
+fn Edit.apply(self, graph: Graph<Int>, from: Int, to: Int, new_vertex: Int) -> Graph<Int> {
+  match self {
+    :remove => graph.remove_edge(from, to)
+    :reverse => graph.reverse_edge(from, to)
+    :replace => graph.replace_edge(from, to, Graph<Int>.vertex(new_vertex))
+    :contract => graph.contract_edge(from, to)
+  }
+}
+
 test "a run of edits to edges keeps a dense graph compact" (
   shape: Shape,
   spread: Spread,
@@ -78,14 +96,39 @@ test "a run of edits to edges keeps a dense graph compact" (
   var graph = shape.graph()
   edges = spread.edges(graph, 120, seed)
   for at, (from, to) in edges {
-    graph = match change {
-      :remove => graph.remove_edge(from, to)
-      :reverse => graph.reverse_edge(from, to)
-      :replace => graph.replace_edge(from, to, Graph<Int>.vertex(-1 - at))
-      :contract => graph.contract_edge(from, to)
-    }
-
+    graph = change.apply(graph, from, to, new_vertex: -1 - at)
     expect shape.allows(graph, at + 1)
+  }
+}
+
+// Any one of a vertex's edges.
+fn edge_at(graph: Graph<Int>, vertex: Int, edit rng: random.Rng) -> (Int, Int)? {
+  incoming = graph.predecessors(vertex).map(from => (from, vertex))
+  rng.choice(incoming + graph.successors(vertex).map(to => (vertex, to)))
+}
+
+// Each exception is at a vertex that was just added, which is where one costs the most. With no
+// edit, it's made by a filter.
+test "exceptions made while a graph is built keep it as compact as those made afterward" (
+  shape: Shape,
+  change: Edit?,
+  seed: u32,
+) {
+  set_time_limit(120s)
+  var graph = Graph<Int>.empty(), rng = random.new(seed), count = 0
+  for level in 0..shape.level_count() {
+    graph = shape.with_level(graph, level)
+    for vertex in shape.vertices_at(level).filter(vertex => vertex % 8 == 0) {
+      (from, to) = edge_at(graph, vertex, edit rng) else continue
+      count += 1
+      graph = if change is some(edit_made) {
+        edit_made.apply(graph, from, to, new_vertex: -count)
+      } else {
+        graph.filter_edges((a, b) => a != from or b != to)
+      }
+
+      expect shape.allows(graph, count)
+    }
   }
 }
 
