@@ -10,14 +10,17 @@ part src/all_edges, src/edge_filter, src/comparing, src/simplifying, proofs/subs
 part src/summands
 part src/splitting
 part src/regrouping
+part src/rebuilding
 part src/routes
 part src/planning
 part src/booking
 part proofs/routing
 part proofs/timing
 
+import ./src/blocks { Block, any_has_edge, merge_blocks }
 import ./src/chains { Chains, Wait, are_durations, chain_adds_up }
 import ./src/circuit { Circuit }
+import ./src/columns { block_per_target }
 import ./src/factoring
 import ./src/merging
 import ./src/network { Network }
@@ -25,6 +28,7 @@ import ./src/ordering { visiting_order }
 import ./src/postfix {
   Operator, Token, Tree, concatenate, operands_after, pop_operand, pop_operands,
 }
+import ./src/runs { covers, list_numbers }
 import ./src/search { Search }
 import ./src/sweep { Sweep }
 import ./src/terms { Terms }

@@ -1,5 +1,5 @@
 import random
-import ./tests/model { Recipe, observe, random_graph }
+import ./tests/model { Model, Recipe, Vertex, observe, random_graph }
 
 // `simplified` only checks the rewrites that it accepts, and only at the end. A rule's mistake
 // could hide in a larger result until some user's graph made it a smaller one.
@@ -56,4 +56,34 @@ test "only the largest product is split" {
 
 test "splitting keeps the graph" (recipe: Recipe) {
   expect observe(recipe.graph().split()) == recipe.model()
+}
+
+test "rebuilding the edges at some vertices agrees with the model" (
+  recipe: Recipe,
+  ends: [Vertex],
+) {
+  model = recipe.model()
+  chosen = Set.of(ends.map(end => Int(end)))
+  outgoing = recipe.graph().edges_from(chosen, limit: 100) else panic("36 edges fit")
+  incoming = recipe.graph().edges_into(chosen, limit: 100) else panic("36 edges fit")
+  expect observe(outgoing)
+    == Model { ..model, edges: model.edges.filter(edge => chosen.has(edge.0)) }
+  expect observe(incoming)
+    == Model { ..model, edges: model.edges.filter(edge => chosen.has(edge.1)) }
+}
+
+test "a listed biclique is rebuilt as one product, if the limit allows" {
+  listed = Graph.of_edges(Graph.biclique([1, 2, 3], [4, 5, 6]).edges())
+  expect listed.edges_from(listed.vertices(), limit: 6)?.size() == 6
+  expect listed.edges_from(listed.vertices(), limit: 5) is none
+}
+
+test "rebuilding is given up if it would take as long as the edges" {
+  var rng = random.new(1), order = List.filled_by(1000, i => i), graph = Graph<Int>.empty()
+  for _ in 0..20 {
+    rng.shuffle(edit order)
+    graph = graph.overlay(Graph.clique(order))
+  }
+
+  expect graph.edges_from(graph.vertices(), limit: Int.max_value()) is none
 }

@@ -21,6 +21,8 @@ pub type Sweep {
   pub readonly targets: Set<Int> = Set(),
   // The vertices that the last move added to the targets, or took out of them.
   pub readonly changed: List<Int> = [],
+  // How many times a count has changed, which is what the moves so far have cost.
+  pub readonly steps: Int = 0,
   pending: List<Int> = [],
   pub readonly network: ProofOnly<Network>,
 }
@@ -111,6 +113,7 @@ fn Sweep.spread(edit self, start: Int, change: Int) {
       @changed.has(y) or (not (old @changed).has(y) and @targets.has(y) == (old @targets).has(y))
     }
 
+    @steps += 1
     spec before = @counts
     was_lit = @counts[node] > 0
     @counts[node] += change
