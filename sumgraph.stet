@@ -8,6 +8,7 @@ pub module
 part src/shapes, src/folding, src/neighbors, src/vertex_edits, src/edge_edits, src/absorbing
 part src/all_edges, src/edge_filter, src/comparing, src/simplifying, proofs/substitution
 part src/summands
+part src/components
 part src/splitting
 part src/regrouping
 part src/rebuilding
@@ -17,6 +18,7 @@ part src/booking
 part proofs/routing
 part proofs/timing
 
+import graph { UnionFind }
 import ./src/blocks { Block, any_has_edge, merge_blocks }
 import ./src/chains { Chains, Wait, are_durations, chain_adds_up }
 import ./src/circuit { Circuit }

@@ -87,3 +87,14 @@ test "rebuilding is given up if it would take as long as the edges" {
 
   expect graph.edges_from(graph.vertices(), limit: Int.max_value()) is none
 }
+
+test "summands are in one component if shared vertices link them" {
+  graph = Graph.of_edges([(1, 2), (7, 8), (3, 4), (2, 3)]).overlay(Graph.of_vertices([9, 8]))
+  expect graph.components().map(each => "{each}") == ["1 * 2 + 3 * 4 + 2 * 3", "7 * 8 + 8", "9"]
+}
+
+test "components share no vertex, and add up to the graph" (recipe: Recipe) {
+  components = recipe.graph().components()
+  expect components.sum(each => each.vertices().size) == recipe.model().vertices.size
+  expect observe(Graph.sum_of(components)) == recipe.model()
+}
