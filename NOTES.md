@@ -7,7 +7,7 @@
 4. An edit changes the vertices and edges that I asked it to, and no others.
 5. Simplifying never changes my graph, and only changes its expression to make it smaller.
 6. However deeply my expression is nested, it doesn't overflow the stack.
-7. Making exceptions to a dense graph, one at a time or all at once, doesn't turn it into a list of its edges. Its size follows the expression that I began with and the exceptions that I made, without my calling `simplified`. A filter that keeps edges with no pattern may still give a long expression.
+7. Making exceptions to a dense graph, one at a time or all at once, while I build it or afterwards, doesn't turn it into a list of its edges. Its size follows the expression that I began with and the exceptions that I made, without my calling `simplified`. A filter that keeps edges with no pattern may still give a long expression.
 8. An edit to vertices keeps a dense graph compact, and never lists its edges. The exception is `substitute`, which copies a vertex's graph for each mention of that vertex.
 9. Putting one plan inside another, level after level, never multiplies the size at each level. Replacing a vertex with a graph adds no more to the size than that vertex's degree, one copy of that graph, and three mentions of each of its vertices. Nor does it add more than the degree and three copies, and it's never larger than with a copy for each mention. Replacing an edge adds no more than that copy and those mentions, plus two entries, to what removing the edge gives. This doesn't cover `substitute` (rule 8).
 10. Stages and schedules have every task once, and never start one before its predecessors are done.
@@ -28,6 +28,7 @@
 - Contracting an edge removes it and keeps the name of its source. An edge in the other direction becomes a loop.
 - Replacing an edge with the empty graph just removes it.
 - A clique's edges go one way, from earlier vertices in its list to later ones.
+- An edit that makes the expression larger may also rewrite parts of it that the edit didn't touch, but only to make it smaller. That can change the order of first mention.
 - `vertices` is in the order of first mention. Edges and neighbors are in no particular order.
 - The closures that edits take have to be pure, and may be asked about the same vertex or edge more than once.
 - The empty graph prints as `()`, and vanishes as an operand. Vertices print with no quoting, so the text isn't meant to be parsed.

@@ -12,6 +12,7 @@ part src/components
 part src/splitting
 part src/regrouping
 part src/rebuilding
+part src/compacting
 part src/routes
 part src/planning
 part src/booking

@@ -84,7 +84,7 @@ pub fn Graph.remove_edge(self, from: V, to: V) -> Graph<V> {
   // An end that's left alone would stay behind each time an edge was added and removed again.
   if others.has_vertex(from) { edited = edited.remove_if_alone(from) }
   if others.has_vertex(to) { edited = edited.remove_if_alone(to) }
-  others.overlay(edited)
+  others.overlay(edited).compacted_since(@size())
 }
 
 // Writing out this many edges costs too little to be worth splitting a product.
@@ -202,7 +202,8 @@ pub fn Graph.replace_edge(self, from: V, to: V, between: Graph<V>) -> Graph<V> {
   }
 
   if not @has_edge(from, to) { return self }
-  @remove_edge(from, to).overlay(between.linked([from], [to]))
+  removed = @remove_edge(from, to)
+  removed.overlay(between.linked([from], [to])).compacted_since(removed.size() + between.size())
 }
 
 // Removes an edge, and merges `to` into `from`. An edge in the other direction becomes a loop.

@@ -151,7 +151,9 @@ pub fn Graph.replace_vertex(self, vertex: V, replacement: Graph<V>) -> Graph<V> 
   copies = mentions * (replacement.size() - 1)
   if mentions > 3 or copies > replacement.size() + 3 * replacement.vertices().size {
     apart = @replace_apart(vertex, replacement)
-    if apart.size() <= @size() + copies { return apart }
+    if apart.size() <= @size() + copies {
+      return apart.compacted_since(@size() + replacement.size())
+    }
   }
 
   @substitute(each => if each == vertex { copy replacement } else { Graph<V>.vertex(each) })

@@ -4,15 +4,17 @@ import ./model { Recipe }
 
 type Way = for_vertex | for_edge
 
+fn Way.wrap(self, plan: Graph<Int>, setup: Int, cleanup: Int) -> Graph<Int> {
+  match self {
+    :for_vertex => Graph<Int>.path([setup, -1, cleanup]).replace_vertex(-1, plan)
+    :for_edge => Graph<Int>.edge(setup, cleanup).replace_edge(setup, cleanup, plan)
+  }
+}
+
 // Wraps the plan in a setup task and a cleanup task 23 times, and checks the size at each level.
 fn wrapped(take plan: Graph<Int>, way: Way, offset: Int, limit: Int) -> Graph<Int> {
   for i in 1..=23 {
-    (setup, cleanup) = (offset + 2 * i - 1, offset + 2 * i)
-    plan = match way {
-      :for_vertex => Graph<Int>.path([setup, -1, cleanup]).replace_vertex(-1, plan)
-      :for_edge => Graph<Int>.edge(setup, cleanup).replace_edge(setup, cleanup, plan)
-    }
-
+    plan = way.wrap(plan, offset + 2 * i - 1, offset + 2 * i)
     expect plan.size() <= limit
   }
 
@@ -56,5 +58,15 @@ test "no outer plan multiplies the size at each level" (recipe: Recipe, way: Way
     }
 
     expect plan.size() <= limit
+  }
+}
+
+// A list of the inner tasks at each level would come to 90,000 entries, for 180,000 edges.
+test "hundreds of levels don't list the cleanup tasks' edges" {
+  var plan = Graph<Int>.vertex(0)
+  way = each(Way.all)
+  for i in 1..=300 {
+    plan = way.wrap(plan, 2 * i - 1, 2 * i)
+    expect plan.size() <= 25_000
   }
 }

@@ -34,7 +34,7 @@ fn check_like_numbers<V: Key + Copy + Owned>(
   }
 
   expect graph.stages() == stages.map(stage => stage.map(name))
-  starts = graph.schedule(task => Int(task != a)).starts
+  starts = graph.schedule(vertex => Int(vertex != a)).starts
   expect starts == Map.of_pairs(
     numbered.schedule(n => Int(n != from)).starts.map((n, start) => (name(n), start))
   )
@@ -51,9 +51,22 @@ fn check_like_numbers<V: Key + Copy + Owned>(
 
 data Task { name: Text, day: Int }
 
+fn task(n: Int) -> Task { Task { name: "task {n / 2}", day: n % 2 } }
+
 test "records, lists and optionals work as vertices" (recipe: Recipe, from: Vertex, to: Vertex) {
   graph = recipe.graph()
-  check_like_numbers<Task>(graph, from, to, n => Task { name: "task {n / 2}", day: n % 2 })
+  check_like_numbers<Task>(graph, from, to, task)
   check_like_numbers<List<Int>>(graph, from, to, n => List.filled(n, 0))
   check_like_numbers<Int?>(graph, from, to, n => if n == 0 { none } else { n })
+}
+
+test "a plan of records is compacted just as one of numbers is" {
+  var numbered = Graph<Int>.empty(), named = Graph<Task>.empty()
+  for i in 0..100 {
+    numbered = numbered.connect(Graph.vertex(i)).remove_edge(i - 1, i)
+    named = named.connect(Graph.vertex(task(i))).remove_edge(task(i - 1), task(i))
+  }
+
+  expect named == numbered.map(task)
+  expect named.size() == numbered.size() and named.size() <= 1500
 }
