@@ -172,3 +172,31 @@ test "a filter with a simple pattern keeps a dense graph compact" (shape: Shape,
 
   expect shape.allows(filtered, 50)
 }
+
+type GroupCount = Int where 2 <= it <= 12
+
+// Which pairs of groups keep their edges.
+type Policy = different_groups | same_group | drawn_pairs
+
+// README.md tells users to expect it to grow by at most the number of groups times log₂ of its
+// size.
+test "a filter that goes by a few groups keeps a dense graph compact, however they're mixed" (
+  shape: Shape,
+  groups: GroupCount,
+  is_in_turn: Bool,
+  policy: Policy,
+  seed: u32,
+) {
+  set_time_limit(120s)
+  var rng = random.new(seed)
+  group_of =
+    List.filled_by(vertex_count, i => if is_in_turn { i % groups } else { rng.below(groups) })
+  is_drawn = List.filled_by(groups * groups, _ => rng.chance(0.5))
+  filtered = shape.graph().filter_edges((from, to) => match policy {
+    :different_groups => group_of[from] != group_of[to]
+    :same_group => group_of[from] == group_of[to]
+    :drawn_pairs => is_drawn[group_of[from] * groups + group_of[to]]
+  })
+
+  expect filtered.size() <= vertex_count * groups * 9
+}
