@@ -1,7 +1,7 @@
 // Filters graphs of a million edges or more by simple patterns, and checks that they stay compact.
 import sumgraph { Graph }
 import tasks
-import ./support/checking { check_within, numbers }
+import ./support/checking { check, check_within, numbers }
 
 // A list of the largest graph's edges wouldn't fit in this memory, even for a moment.
 fn check_teams(graph: Graph<Int>, teams: Int, edge_count: Int, limit: Int) {
@@ -20,4 +20,32 @@ fn dropping_edges_within_teams() {
   check_teams(Graph.clique(numbers(0, 4000)), teams: 10, edge_count: 7_200_000, limit: 450_000)
 }
 
-fn main() { dropping_edges_within_teams() }
+// Filters a thousand-by-thousand biclique 500 times, or returns none as soon as it's too large.
+fn filtered_in_turn(keep: pure fn(Int, Int, Int) -> Bool) -> Graph<Int>? {
+  var graph = Graph.biclique(numbers(0, 1000), numbers(1000, 1000))
+  for i in 0..500 {
+    graph = graph.filter_edges((from, to) => keep(i, from, to))
+    if graph.size() > 50_000 { return none }
+  }
+
+  graph
+}
+
+fn runs_of_filters() {
+  check("a filter for each source", () => {
+    fewer = filtered_in_turn((i, from, to) => from != i or to % 2 == 0) else return false
+    fewer.edge_count() == 750_000
+      and fewer.has_edge(499, 1000)
+      and fewer.has_edge(500, 1001)
+      and not fewer.has_edge(499, 1001)
+  })
+
+  check("a filter for each target", () => {
+    filtered_in_turn((i, from, to) => to != 1000 + i or from % 2 == 0)?.edge_count() == 750_000
+  })
+}
+
+fn main() {
+  runs_of_filters()
+  dropping_edges_within_teams()
+}
