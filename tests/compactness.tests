@@ -200,3 +200,30 @@ test "a filter that goes by a few groups keeps a dense graph compact, however th
 
   expect filtered.size() <= vertex_count * groups * 9
 }
+
+type ListCount = Int where 1 <= it <= 6
+
+// Each filter leaves one more vertex with one of a few lists of neighbors.
+test "a run of filters that leaves many vertices with the same neighbors stays compact" (
+  lists: ListCount,
+  is_by_target: Bool,
+  seed: u32,
+) {
+  set_time_limit(120s)
+  side = vertex_count / 4
+  var rng = random.new(seed), order = List.filled_by(side, i => i)
+  var graph = Graph.biclique(order, List.filled_by(side, i => side + i))
+  if is_by_target { graph = graph.reversed() }
+  is_listed = List.filled_by(lists, _ => List.filled_by(2 * side, _ => rng.chance(0.5)))
+  rng.shuffle(edit order)
+  for vertex in order {
+    keeps = is_listed[rng.below(lists)]
+    graph = graph.filter_edges((from, to) => if is_by_target {
+      to != vertex or keeps[from]
+    } else {
+      from != vertex or keeps[to]
+    })
+
+    expect graph.size() <= 8 * 2 * side
+  }
+}
