@@ -7,7 +7,7 @@
 4. An edit changes the vertices and edges that I asked it to, and no others.
 5. Simplifying never changes my graph, and only changes its expression to make it smaller.
 6. However deeply my expression is nested, it doesn't overflow the stack.
-7. Making exceptions to a dense graph, one at a time or all at once, while I build it or afterwards, doesn't turn it into a list of its edges. Its size follows the expression that I began with and the exceptions that I made, without my calling `simplified`. A filter that keeps edges with no pattern may still give a long expression.
+7. Making exceptions to a dense graph, one at a time or all at once, while I build it or afterwards, doesn't turn it into a list of its edges. Its size follows the expression that I began with and the exceptions that I made, without my calling `simplified`. That includes a filter that goes by which of a few groups each end is in, however the groups are mixed in the written order, and a run of filters that leaves many sources with the same targets, or many targets with the same sources. A filter may still give a long expression if it keeps edges with no pattern, or goes by an order other than the written one, which earlier edits may have changed.
 8. An edit to vertices keeps a dense graph compact, and never lists its edges. The exception is `substitute`, which copies a vertex's graph for each mention of that vertex.
 9. Putting one plan inside another, level after level, never multiplies the size at each level. Replacing a vertex with a graph adds no more to the size than that vertex's degree, one copy of that graph, and three mentions of each of its vertices. Nor does it add more than the degree and three copies, and it's never larger than with a copy for each mention. Replacing an edge adds no more than that copy and those mentions, plus two entries, to what removing the edge gives. This doesn't cover `substitute` (rule 8).
 10. Stages and schedules have every task once, and never start one before its predecessors are done.

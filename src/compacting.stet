@@ -9,7 +9,10 @@ part of sumgraph
 fn Graph.compacted_since(take self, earlier_size: Int) -> Graph<V> {
   claim result.is_same(self) and result.size() <= @size()
 
-  if last_milestone(@size()) <= earlier_size { return self }
+  // Looking a little further back catches a milestone that was passed just before this edit, as by
+  // connecting a vertex.
+  added = @size() - earlier_size
+  if added <= 0 or last_milestone(@size()) <= earlier_size - added / 4 { return self }
 
   compacted = Graph.sum_of(@components().map(component => component.compacted()))
   if compacted.size() < @size() { compacted } else { self }

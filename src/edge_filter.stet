@@ -12,7 +12,7 @@ pub fn Graph.filter_edges(self, keep: pure fn(V, V) -> Bool) -> Graph<V> {
 
   (products, others) = @partition(summand => not summand.keeps_all(keep))
   if products.is_empty() { return self }
-  others.overlay(products.filter_products(keep)).absorb_vertices()
+  others.overlay(products.filter_products(keep)).absorb_vertices().compacted_since(@size())
 }
 
 spec fn Graph.is_filtered(self, graph: Graph<V>, keep: pure fn(V, V) -> Bool) -> Bool {

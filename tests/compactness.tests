@@ -109,12 +109,7 @@ fn edge_at(graph: Graph<Int>, vertex: Int, edit rng: random.Rng) -> (Int, Int)? 
 
 // Each exception is at a vertex that was just added, which is where one costs the most. With no
 // edit, it's made by a filter.
-test "exceptions made while a graph is built keep it as compact as those made afterward" (
-  shape: Shape,
-  change: Edit?,
-  seed: u32,
-) {
-  set_time_limit(120s)
+fn check_while_building(shape: Shape, change: Edit?, seed: u32) {
   var graph = Graph<Int>.empty(), rng = random.new(seed), count = 0
   for level in 0..shape.level_count() {
     graph = shape.with_level(graph, level)
@@ -130,6 +125,19 @@ test "exceptions made while a graph is built keep it as compact as those made af
       expect shape.allows(graph, count)
     }
   }
+}
+
+test "exceptions made while a graph is built keep it as compact as those made afterward" (
+  shape: Shape,
+  change: Edit?,
+  seed: u32,
+) {
+  set_time_limit(120s)
+  check_while_building(shape, change, seed)
+}
+
+test "that's so even if the size passes a milestone between two edits" {
+  check_while_building(Shape { pattern: [], width: :narrow, has_repeats: false }, :replace, 16)
 }
 
 table Batch    | edges: Int {
