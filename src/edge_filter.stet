@@ -63,7 +63,7 @@ fn Graph.filter_in_pieces(
       if @regrouped(cover, vertices, keep, limit) is some(whole) { return whole }
     }
 
-    if piece.filter_piece(keep) is some(filtered) {
+    if piece.filter_piece(keep, piece_growth(done.size() / @size())) is some(filtered) {
       done = done.overlay(filtered)
     } else {
       pending.append(piece.split().summands())
@@ -74,11 +74,13 @@ fn Graph.filter_in_pieces(
   @regrouped(cover, vertices, keep, limit: pieces.size()) else pieces
 }
 
-// Up to about this many times its size, regrouping a piece adds less than splitting it would.
-const piece_growth = 3
+// Up to about three times its size, regrouping a piece adds less than splitting it would. But if
+// the filter goes by groups that are mixed all through the piece, both halves have all the groups,
+// and splitting only ends in a list of edges. So the more it has added, the more a piece may grow.
+fn piece_growth(growth_so_far: Size) -> Int { max(3, growth_so_far.isqrt()) }
 
 // Returns none if the piece should be split first. A small one never has edges enough for that.
-fn Graph.filter_piece(self, keep: pure fn(V, V) -> Bool) -> Graph<V>? {
+fn Graph.filter_piece(self, keep: pure fn(V, V) -> Bool, growth: Int) -> Graph<V>? {
   claim if result is some(filtered) { filtered.is_filtered(self, keep) }
 
   if @keeps_all(keep) { return self }
@@ -86,7 +88,7 @@ fn Graph.filter_piece(self, keep: pure fn(V, V) -> Bool) -> Graph<V>? {
   // Finding a smaller cover would visit all of a piece's edges, each time that it's split.
   vertices = @vertices()
   cover = Set.of(List.filled_by(vertices.size, at => at))
-  @regrouped(cover, vertices, keep, limit: piece_growth * @size())
+  @regrouped(cover, vertices, keep, limit: growth * @size())
 }
 
 fn Graph.keeps_all(self, keep: pure fn(V, V) -> Bool) -> Bool {
