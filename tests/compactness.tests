@@ -235,3 +235,28 @@ test "a run of filters that leaves many vertices with the same neighbors stays c
     expect graph.size() <= 8 * 2 * side
   }
 }
+
+// Rebuilding the grid would list its 62,400 edges, so only the added tasks' edges should be.
+test "a plan that's built onto row and column cliques stays compact" {
+  set_time_limit(120s)
+  var grid = Graph<Int>.empty()
+  for line in 0..40 {
+    grid = grid
+      .overlay(Graph.clique(List.filled_by(40, i => 40 * line + i)))
+      .overlay(Graph.clique(List.filled_by(40, i => 40 * i + line)))
+  }
+
+  is_after = each(true, false)
+  var graph = copy grid
+  for task in 1600..1660 {
+    graph = if is_after {
+      graph.connect(Graph.vertex(task)).remove_edge(task - 1, task)
+    } else {
+      Graph.vertex(task).connect(graph).remove_edge(task, task - 1)
+    }
+
+    expect graph.size() <= 8 * grid.size()
+  }
+
+  expect graph.edge_count() == 62_400 + 60 * 1600 + 60 * 59 / 2 - 60
+}
