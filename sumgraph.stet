@@ -13,6 +13,7 @@ part src/splitting
 part src/regrouping
 part src/rebuilding
 part src/compacting
+part src/hubs
 part src/routes
 part src/planning
 part src/booking

@@ -98,3 +98,11 @@ test "components share no vertex, and add up to the graph" (recipe: Recipe) {
   expect components.sum(each => each.vertices().size) == recipe.model().vertices.size
   expect observe(Graph.sum_of(components)) == recipe.model()
 }
+
+test "a hub is connected with a long list, on either side" {
+  list = Graph.of_vertices(List.filled_by(20, i => 10 + i))
+  graph = list.connect(Graph<Int>.edge(1, 2)).overlay(Graph<Int>.vertex(3).connect(list))
+  expect find_hubs(graph.tokens, long_list: 20) == Set<Int>.of([1, 2, 3])
+  expect find_hubs(graph.tokens, long_list: 21).is_empty()
+  expect find_hubs(Graph.clique(list.vertices().keys()).tokens, long_list: 1).is_empty()
+}

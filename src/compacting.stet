@@ -40,5 +40,5 @@ fn Graph.compacted(self) -> Graph<V> {
     return smaller.edges_into(vertices, smaller.size()) else smaller
   }
 
-  @edges_into(vertices, limit) else self
+  @edges_into(vertices, limit) else @rebuilt_around_hubs(vertices, limit) else self
 }

@@ -1,0 +1,50 @@
+// A hub is a vertex whose neighbors are written out in a long list, as they are after an exception
+// at a vertex that was connected to the whole graph.
+
+part of sumgraph
+
+// Products that overlap in unrelated ways can be far smaller as they were written than they'd be if
+// rebuilt. This leaves them alone, and only rebuilds the edges of hubs. Returns none if the result
+// would be larger than the limit.
+fn Graph.rebuilt_around_hubs(self, vertices: Set<V>, limit: Int) -> Graph<V>? {
+  claim if result is some(graph) { graph.is_same(self) }
+
+  // With more hubs than this, it would be much the same as rebuilding the whole graph.
+  hubs = find_hubs(@tokens, long_list: vertices.size / 16)
+  if hubs.is_empty() or hubs.size > vertices.size / 4 { return none }
+
+  outgoing = try @edges_from(hubs, limit)
+  incoming = try @edges_into(hubs, limit)
+  rest = @filter_vertices(vertex => not hubs.has(vertex))
+  graph = rest.overlay(outgoing).overlay(incoming).absorb_vertices()
+  if graph.size() <= limit { graph } else { none }
+}
+
+// The tokens of a subexpression, and whether it's only a sum of vertices.
+data Span { from: Int, to: Int, is_list: Bool }
+
+fn Span.size(self) -> Int { (@to - @from + 1) / 2 }
+
+// The vertices in each operand that's connected with a long list of at least eight times its size.
+fn find_hubs<V: Key + Copy + Owned>(tokens: Deque<Token<V>>, long_list: Int) -> Set<V> {
+  var hubs = Set<V>(), stack = List<Span>()
+  for at, token in tokens {
+    :join(operator) = token else {
+      stack.push(Span { from: at, to: at + 1, is_list: true })
+      continue
+    }
+
+    (left, right) = pop_operands(edit stack)
+    (short, long) = if left.size() < right.size() { (left, right) } else { (right, left) }
+    if operator == :connect and long.is_list and long.size() >= max(long_list, 8 * short.size()) {
+      for place in short.from..short.to {
+        if tokens[place] is :vertex(vertex) { hubs.add(vertex) }
+      }
+    }
+
+    is_list = operator == :overlay and left.is_list and right.is_list
+    stack.push(Span { from: left.from, to: at + 1, is_list })
+  }
+
+  hubs
+}
