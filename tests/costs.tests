@@ -1,4 +1,5 @@
 // Draws large, regular expressions, and checks that the time they take follows their size.
+import random
 import sumgraph { Graph }
 import tasks
 
@@ -75,4 +76,20 @@ test "a deep expression whose branches all end alike is quickly factored" (patte
 
   if pattern[0].is_on_left { graph = graph.reversed() }
   expect is_quickly_true(() => graph.simplified().size() == factored_size)
+}
+
+// The random edges take many rounds, and the large graphs take one, so they shouldn't be read in
+// each.
+test "graphs that share no vertex are simplified as quickly as each alone" (
+  pattern: Pattern,
+  seed: u32,
+) {
+  set_time_limit(120s)
+  var rng = random.new(seed)
+  tangle = Graph.of_edges(List.filled_by(800, _ => (-2 - rng.below(40), -100 - rng.below(40))))
+  path = Graph.path(List.filled_by(10_000, i => -1000 - i))
+  deep = nest(pattern, 5000, core: -1).graph
+  all = deep.overlay(tangle).overlay(path)
+  size = tasks.isolated(limits: tasks.Limits { cpu: :total(600ms) }, () => all.simplified().size())
+  expect 100 * size <= 101 * (tangle.simplified().size() + path.size() + deep.size())
 }
