@@ -21,6 +21,7 @@
 - Substituting an edge puts a graph in its path. Merging one contracts it, so that its two ends become one vertex.
 - Size is how many times the expression mentions a vertex, and that's what "smaller" measures.
 - A vertex must be able to key a Map. That leaves out floats, and types that hold one.
+- Simplifying an overlay of graphs that share no vertex takes about as long as simplifying each, added up.
 - The simplifier needn't find the smallest expression, and may leave `a * a * a`.
 - An edit that names an edge or a vertex that isn't there leaves the graph as it is, and such a vertex has no neighbors.
 - Removing or filtering edges keeps all the vertices.

@@ -7,8 +7,19 @@ part of sumgraph
 pub fn Graph.simplified(self) -> Graph<V> {
   claim result.size() < @size() or identical(result, self)
 
-  // This holds because of the test by `==` at the end. The rules themselves aren't proved.
+  // This holds because each component is tested by `==`. The rules themselves aren't proved.
   claim result.is_same(self)
+
+  // A component that takes many rounds would otherwise have all the others read again in each.
+  simpler = Graph.sum_of(@components().map(component => component.simplified_whole()))
+  if simpler.size() < @size() { simpler } else { self }
+}
+
+fn Graph.simplified_whole(self) -> Graph<V> {
+  claim result.is_same(self)
+
+  // No expression is smaller than one that mentions each vertex once.
+  if @size() == @vertices().size { return self }
 
   var best = copy self
   loop {

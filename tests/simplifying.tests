@@ -80,3 +80,12 @@ test "so is a larger one, written either way" (seed: u32) {
   check_simplified(graph, 12)
   check_simplified(model.listed(), 12)
 }
+
+test "graphs that share no vertex are each simplified as they would be alone" (
+  a: Recipe,
+  b: Recipe,
+) {
+  other = b.graph().map(vertex => vertex + 6)
+  expect a.graph().overlay(other).simplified().size()
+    == a.graph().simplified().size() + other.simplified().size()
+}
