@@ -60,7 +60,10 @@ fn Graph.filter_in_pieces(
 
     if done.size() > limit {
       limit *= 2
-      if @regrouped(cover, vertices, keep, limit) is some(whole) { return whole }
+
+      // Pieces that have grown this far will be compacted, so they're given up sooner.
+      allowed = if limit > 32 * @size() { 2 * limit } else { limit }
+      if @regrouped(cover, vertices, keep, allowed) is some(whole) { return whole }
     }
 
     if piece.filter_piece(keep, piece_growth(done.size() / @size())) is some(filtered) {
