@@ -1,7 +1,7 @@
 // Sets of numbers, as lists of runs in increasing order. A long run costs no more than a short one.
 
 // The numbers from `from` up to `to`, without `to`.
-pub data Run { from: Int, to: Int }
+pub data Run { from: Int, to: Int } where from <= to
 
 pub spec fn covers(runs: [Run], x: Int) -> Bool {
   any run in runs { run.from <= x < run.to }
