@@ -128,26 +128,41 @@ fn main() {
 ## What things cost
 - **Most calls read the whole expression** once or a few times, whatever the number of edges. That includes `has_edge`, so to go through a large graph's edges, use `each_edge`.
 - **Building a graph a piece at a time is cheap,** as in `graph = graph.overlay(piece)`, and there's no limit on nesting.
-- **`==`, `is_subgraph_of` and `edge_count` don't list edges,** and their memory follows the size. They handle ten billion edges in under a second, however the expression is nested. They're slower if the same vertices are in several large products in unrelated orders: two cliques of the same 200,000 vertices, one of them shuffled, take 3 to 8 seconds. With many such products, the time can approach the size times the number of vertices.
+- **`==`, `is_subgraph_of` and `edge_count` don't list edges,** and their memory follows the size. They handle ten billion edges in under a second, however the expression is nested. They're slower if the same vertices are in several large products in unrelated orders: two cliques of the same 200,000 vertices, one of them shuffled, take 3 to 8 seconds. With many such products, the time can approach the size times the number of vertices. On a million tasks in row and column cliques, counting takes about 20 seconds, and comparing up to a minute.
 - **Routes, stages and schedules don't list edges.** Their memory follows the size, and so does their time, or at worst the size times its logarithm. On a million entries that stand for 4.9 billion edges, a call takes 0.1 to 0.3 seconds, and about 200 MB. Twenty million such entries take up to 8 seconds and under 4 GB, and five million random edges take up to 10 seconds. Each call reads the whole expression, even for a short route, so ask `descendants` once and not `shortest_route` for each vertex. `schedule` asks for each task's duration once. With bookings it takes about half as long again and a sixth more memory, plus a little for each booking.
-- **`each_edge`, `edges` and `filter_edges` visit every edge.** `filter_edges` may ask about one several times, and for each product that makes it. It takes up to about half a second for a dense graph of a million edges, where a filter with no pattern is slowest, and a few seconds for a million entries.
-- **An edit to one edge reads the whole expression,** but only rewrites it around that edge. A thousand edits to a thousand-by-thousand biclique take a few seconds at most.
+- **`each_edge`, `edges` and `filter_edges` visit every edge.** `filter_edges` may ask about one several times, and for each product that makes it. It takes up to about half a second for a dense graph of a million edges, and a few seconds for a million entries. A filter with no pattern is slowest, and can take up to a second if it keeps most of the edges.
+- **An edit to one edge reads the whole expression,** and usually only rewrites it around that edge. A thousand edits to a thousand-by-thousand biclique take a few seconds at most. Several thousand edits to a dense graph can take up to a minute: 5,000 to that biclique take about 15 seconds, and one after each of 3,000 calls of `connect` takes about a minute.
 - **`substitute` copies a vertex's graph for each mention of it,** so simplify a list of edges first. To nest plans, use `replace_vertex` or `replace_edge`, which add little more than one copy.
-- **`simplified` is the slowest.** It takes about a second to turn a million listed edges into one product, and 15 to 40 seconds for half a million to a million random edges. If tens of thousands of products share a few dozen vertices, its time grows with the square of their number.
+- **`simplified` is the slowest.** It takes about a second to turn a million listed edges into one product, and 15 to 40 seconds for half a million to a million random edges. Many products over the same vertices can take minutes. 600 cliques of nearly the same 1,000 vertices take one or two. 40,000 small products over 80 vertices take half a minute, and the time grows with the square of their number.
+- **Simplifying an overlay of graphs that share no vertex** takes about as long as simplifying each, added up. A filtered clique of 1,000 beside a path of 500,000 takes about 5 seconds. That stops if anything links them: with one vertex in common, those two take about 20.
+
+## Plans inside plans
+`replace_vertex` adds at most the vertex's degree, one copy of the new graph, and three mentions of each of that graph's vertices. `replace_edge` adds that copy, one mention of each of its vertices and two entries to what `remove_edge` gives. So a level of nesting adds to the size, and never multiplies it. Wrapping a task in a setup and a cleanup task 23 times gives about 500 entries, and 1,000 times about 65,000, for two million edges.
+
+That stops at `substitute`, which still makes a copy for each mention. And if you put a plan in two places at each level, you get two copies at each.
 
 ## Exceptions to a dense graph
-Edits to edges split a product into smaller ones around the exceptions, so there's no need to call `simplified`. The first few exceptions cost the most. After k scattered ones, expect the size to have grown by up to about 3√k times what you began with, and by much less if they follow a pattern. That goes for cliques and nested products too. A run of filters that each reject a few can reach about 4√k. If the expression makes an edge several times over, count each of them. Here's a thousand-by-thousand biclique, which begins with 2,000 entries:
+Edits to edges split a product into smaller ones around the exceptions, and compact the graph from time to time as it grows, so there's no need to call `simplified`. The first few exceptions cost the most. After k scattered ones, expect the size to have grown by up to about 3√k times what you began with, and by much less if they follow a pattern, or once there are hundreds. That goes for cliques and nested products too. A run of filters that each reject a few can reach about 4√k. If the expression makes an edge several times over, count each of them. Here's a thousand-by-thousand biclique, which begins with 2,000 entries:
 
 | Without | Entries, by `remove_edge` | By one `filter_edges` |
 |-|-|-|
 | One edge | 3,700 | 4,000 |
 | The 1,000 edges into one vertex, or out of one | under 6,000 | 2,000 |
-| An edge from each source, to the targets in order | 40,000 | 30,000 |
-| 1,000 scattered edges | 105,000 | 85,000 |
+| An edge from each source, to the targets in order | under 35,000 | 20,000 |
+| 1,000 scattered edges | under 35,000 | 20,000 |
 
-A filter can reject any number of edges and stay compact, if it goes by the order that the vertices are written in, or leaves many sources with the same targets. Cutting a clique of 2,000 in two gives 15,000 entries. These aren't the smallest expressions, and `simplified` may shorten them.
+- **Exceptions made while you build a graph** have the same limit as those made afterward, counting all that you've added as what you began with. Connecting 1,000 tasks one at a time, and removing one edge after each, stays under 17,000 entries and takes about 5 seconds. 100 phases of 20 tasks, with ten exceptions after each, stay under 50,000.
+- **A filter that goes by the order that the vertices are written in** can reject any number of edges and stay compact. Cutting a clique of 2,000 in two gives 15,000 entries.
+- **A filter that goes by which of a few groups each end is in** stays compact however the groups are mixed. Expect the size to grow by at most the number of groups times log₂ of the size, and usually half that. Dropping the edges within ten teams gives 11,000 entries for a product of two paths of 1,000, and 96,000 for a clique of 2,000. That's only a saving if there are far more vertices than groups: 100 groups with random rules between them leave 300,000 entries for that clique's million kept edges.
+- **A filter, or a run of them, that leaves many sources with the same targets** stays compact, and so does one that leaves many targets with the same sources. Dropping the edges from 500 of the biclique's sources to its odd targets gives 3,500 entries by one filter, and stays under 9,000 by a filter for each source. Each distinct list of neighbors costs about its length, so 50 random ones can reach 50,000.
 
-Scattered exceptions do add up: filtering out 10,000 of that biclique's edges gives 240,000 entries. A filter that keeps edges with no pattern can give about an entry for each.
+These aren't the smallest expressions, and `simplified` may shorten them.
+
+### Where that stops
+- **Scattered exceptions do add up.** Filtering out 10,000 of that biclique's edges gives 68,000 entries. A filter that keeps edges with no pattern can give about an entry for each.
+- **A filter that goes by an order other than the written one** may give a long expression, also where earlier edits changed the written order. Keeping the edges of a clique of 1,400 that agree with a shuffled order first lists half a million of them, and compacting only brings that down to 55,000.
+- **Compacting waits until edits have made the whole graph up to half as large again,** so sizes go up and down in a run. Beside a million unrelated entries, a small dense graph can reach half a million first. It also leaves alone a connected graph that has at most four entries for each vertex.
+- **The edit that compacts takes several times as long as the others,** and may rewrite any of the expression, which changes the order of `vertices`.
 
 ## What's proved
 The proofs are for graphs of Int. Text is proved only for the demo's own calls, which make no bookings, and other vertex types are only tested. The proofs say what a call gives if it returns, and take it that your closures don't panic. They say nothing of time or memory.
@@ -157,7 +172,7 @@ The proofs are for graphs of Int. Text is proved only for the demo's own calls, 
 - `has_edge`, `has_vertex`, `vertices`, `successors`, `predecessors` and `edge_count` give the right answers. `edges` lists each edge once, and nothing else.
 - `each_edge` reaches each edge once, and nothing else, unless its closure fails. The one-line helper that hands an edge to the closure is only tested.
 - `has_edge` always ends and never panics, and it doesn't call `edges` or `each_edge`.
-- Every call that substitutes, merges, filters or reverses makes the change that was asked for, and no other.
+- Every call that substitutes, merges, filters or reverses makes the change that was asked for, and no other. That includes the calls that compact the graph.
 - `descendants` and `ancestors` give exactly the vertices at the other end of a route. `shortest_route` gives a route that's in the graph and has the fewest edges, and gives none only if there's none.
 - `stages` has each vertex once, after all its predecessors, and either in the first stage or just after one of them. No stage is empty. It's refused exactly when the graph has a cycle.
 - A schedule has each task once, and all fit between 0 and its length. None starts before its predecessors are done, whether all start at their earliest or all at their latest.
@@ -184,12 +199,12 @@ The proofs are for graphs of Int. Text is proved only for the demo's own calls, 
 | `replace_edge` | at most four times what it was, plus 2, plus twice the size of the new graph. It's also at most what `remove_edge` gives, plus 2, plus the new graph's size and its number of vertices |
 
 **Checked on every call.** If either check failed, the call would panic and not give a wrong answer. That they never fail is only tested.
-- **That `simplified` keeps the graph.** It compares its result with the original by the proved `==`.
+- **That `simplified` keeps the graph.** It compares each part that it changed with the original by the proved `==`.
 - **That the vertex blamed for a cycle is on one.** The proved `shortest_route` has to find the cycle before it's reported.
 
 **Only tested:**
-- **Time and memory,** and so that an edge test never expands the graph. A test runs `has_edge` on 400 million edges under limits on both. test/scale.stet does so for queries and edits on ten billion edges, and names the check that goes over. test/plans.stet does so for routes, stages and schedules, with and without bookings. tests/costs.tests limits the time to count, compare and simplify deep expressions of generated shapes.
-- **That a dense graph stays compact through many exceptions.** The proved limits are for one edit, and would let a run of edits list every edge. tests/compactness.tests holds generated shapes, runs of edits and filters to about the sizes given above, and test/exceptions.stet makes a thousand exceptions to a million edges. They begin with a finished graph, and try only a few patterns of filter. Making exceptions between calls of `connect` can list the edges, and so can some simple filters (see REVIEWS.md).
+- **Time and memory,** and so that an edge test never expands the graph. A test runs `has_edge` on 400 million edges under limits on both. test/scale.stet does so for queries and edits on ten billion edges, and names the check that goes over. test/plans.stet does so for routes, stages and schedules, with and without bookings. tests/costs.tests limits the time to count, compare and simplify deep expressions of generated shapes. It and test/unrelated.stet limit the time to simplify graphs that share no vertex.
+- **That a dense graph stays compact through many exceptions.** The proved limits are for one edit, and would let a run of edits list every edge. tests/compactness.tests holds generated shapes, runs of edits and filters to about the sizes given above, and test/exceptions.stet makes a thousand exceptions to a million edges. test/growing.stet and test/phases.stet make them while building, and test/filters.stet runs filters by groups and runs of filters. That compacting finds a smaller expression is only tested, by these and tests/nesting.tests.
 - **That nesting doesn't overflow the stack,** apart from `has_edge`. test/scale.stet and test/plans.stet run expressions nested 200,000 deep.
 - **That the other calls end without a panic.**
 - **`fold`,** against a model that lists every edge. The proved calls are tested against that model too.
