@@ -19,6 +19,24 @@ fn Graph.regrouped(
   kept = try @kept_around(cover, vertices, keep, limit)
   taken_out = Set<V>.of(cover.map(at => copy vertices.key_at(at)))
   prove every x in 0..vertices.size { taken_out.has(vertices.key_at(x)) == cover.has(x) }
+
+  // The proof is made again for each caller's closure, and without these it's only sometimes found.
+  prove every x in vertices {
+    every y in vertices {
+      if (taken_out.has(x) or taken_out.has(y)) and @is_edge(x, y) and keep(x, y) {
+        kept.is_edge(x, y)
+      }
+    }
+  }
+
+  prove if @is_covered(cover, vertices, keep) {
+    every x in vertices {
+      every y in vertices {
+        taken_out.has(x) or taken_out.has(y) or not @is_edge(x, y) or keep(x, y)
+      }
+    }
+  }
+
   rest = @filter_vertices(vertex => not taken_out.has(vertex))
   filtered = rest.overlay(kept).absorb_vertices()
   if filtered.size() <= limit { filtered } else { none }
