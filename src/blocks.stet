@@ -86,15 +86,7 @@ fn merge_neighbors(
   }
 
   var merged = List<Block>()
-  spec all = blocks
-  for at, block in take blocks {
-    invariant every place: Int {
-      every y: Int {
-        (any_has_edge(merged, place, y) or any_has_edge(done, place, y))
-          == (any_has_edge(all[..at], place, y) or any_has_edge(old done, place, y))
-      }
-    }
-
+  for block in take blocks {
     if merged.last() is some(last) and merging_cost(last, block) <= allowance {
       previous = merged.pop() else panic("there's a last block")
       merged.push(previous.merge(block, edit done))

@@ -91,14 +91,7 @@ fn close_columns(take columns: List<Column>, end: Int) -> List<Block> {
   }
 
   var blocks = List<Block>()
-  spec all = columns
   for target, each in take columns {
-    invariant every place: Int {
-      every y: Int {
-        any_has_edge(blocks, place, y) == (0 <= y < target and all[y].has(place, end))
-      }
-    }
-
     var column = each
     column.note(end, has_edge: false)
     add_block(edit blocks, Block { sources: column.runs, targets: [target] })

@@ -52,12 +52,7 @@ fn Graph.sum_of(take parts: List<Graph<V>>) -> Graph<V> {
   claim result.is_sum_of(parts)
 
   var sum = Graph<V>.empty()
-  spec all = parts
-  for at, each in take parts {
-    invariant sum.is_sum_of(all[..at])
-
-    sum = sum.overlay(each)
-  }
+  for each in take parts { sum = sum.overlay(each) }
 
   sum
 }

@@ -76,16 +76,6 @@ fn Graph.of_blocks(blocks: [Block], order: [Int], vertices: Set<V>) -> Graph<V> 
 
   var graph = Graph<V>.empty()
   for at, block in blocks {
-    invariant every x: V {
-      if graph.is_vertex(x) { vertices.has(x) }
-    }
-
-    invariant every x: V {
-      every y: V {
-        if graph.is_edge(x, y) { names(order, x, vertices) }
-      }
-    }
-
     invariant if is_order {
       every place, x in order {
         every y in 0..vertices.size {

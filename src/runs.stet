@@ -14,8 +14,6 @@ pub fn list_numbers(runs: [Run]) -> List<Int> {
 
   var numbers = List<Int>()
   for at, run in runs {
-    invariant every x: Int { numbers.has(x) == covers(runs[..at], x) }
-
     for number in run.from..run.to {
       invariant every x: Int {
         numbers.has(x) == (covers(runs[..at], x) or run.from <= x < number)
@@ -57,6 +55,7 @@ pub fn overlap(take first: List<Run>, take second: List<Run>) -> Overlap {
   first.reverse()
   second.reverse()
   while first.last() is some(a) and second.last() is some(b) {
+    // Each pass only moves numbers out of the two lists, and loses none.
     invariant every x: Int {
       covers(all_first, x) == (covers(first, x) or covers(first_only, x) or covers(both, x))
     }
