@@ -29,7 +29,6 @@
 - Contracting an edge removes it and keeps the name of its source. An edge in the other direction becomes a loop.
 - Replacing an edge with the empty graph just removes it.
 - A clique's edges go one way, from earlier vertices in its list to later ones.
-- An edit that makes the expression larger may also rewrite parts of it that the edit didn't touch, but only to make it smaller. That can change the order of first mention.
 - `vertices` is in the order of first mention. Edges and neighbors are in no particular order.
 - The closures that edits take have to be pure, and may be asked about the same vertex or edge more than once.
 - The empty graph prints as `()`, and vanishes as an operand. Vertices print with no quoting, so the text isn't meant to be parsed.
