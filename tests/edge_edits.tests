@@ -61,6 +61,11 @@ test "editing an edge that isn't there changes nothing" (recipe: Recipe, from: V
   expect "{graph.replace_edge(from, to, Graph.vertex(9))}" == "{graph}"
 }
 
+test "replacing an edge with the empty graph only removes it" {
+  expect observe(Graph.path([1, 2, 3]).replace_edge(1, 2, Graph.empty()))
+    == Model { vertices: Set.of([1, 2, 3]), edges: Set.of([(2, 3)]) }
+}
+
 test "removing many edges from one vertex doesn't pile up its neighbors" {
   var graph = hundred_before_hundred()
   for to in 100..200 {

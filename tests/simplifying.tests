@@ -89,3 +89,9 @@ test "graphs that share no vertex are each simplified as they would be alone" (
   expect a.graph().overlay(other).simplified().size()
     == a.graph().simplified().size() + other.simplified().size()
 }
+
+test "graphs that share no vertex are only gathered if that shortens the expression" {
+  shared = Graph.of_edges([(1, 2), (7, 8), (1, 3)]).overlay(Graph.vertex(9))
+  expect "{shared.simplified()}" == "1 * (2 + 3) + 7 * 8 + 9"
+  expect "{Graph.of_edges([(1, 2), (7, 8), (2, 3)]).simplified()}" == "1 * 2 + 7 * 8 + 2 * 3"
+}

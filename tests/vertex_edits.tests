@@ -1,5 +1,5 @@
 import random
-import sumgraph { Graph }
+import sumgraph { Cycle, Graph }
 import ./model { Model, Recipe, Vertex, observe, random_graph }
 
 fn substituted(model: Model, model_for: fn(Int) -> Model) -> Model {
@@ -52,6 +52,21 @@ test "an edit is made inside the expression" {
   expect "{graph.filter_vertices(vertex => vertex > 2)}" == "3 + 4"
   expect "{graph.replace_vertex(3, Graph.edge(5, 6))}" == "(1 + 2) * (5 * 6 + 4)"
   expect "{graph.map(vertex => "v{vertex}")}" == "(v1 + v2) * (v3 + v4)"
+}
+
+test "replacing a vertex with the empty graph doesn't link its neighbors" {
+  expect observe(Graph.path([1, 2, 3]).replace_vertex(2, Graph.empty()))
+    == Model { vertices: Set.of([1, 3]) }
+}
+
+test "replacing a vertex that isn't there changes nothing" {
+  expect "{Graph.path([1, 2, 3]).replace_vertex(9, Graph.edge(7, 8))}" == "1 * 2 + 2 * 3"
+}
+
+test "replacing a vertex with a graph that has its successor makes a loop" {
+  graph = Graph.path([1, 2, 3]).replace_vertex(2, Graph.edge(2, 3))
+  expect graph.edges().sorted() == [(1, 2), (1, 3), (2, 3), (3, 3)]
+  expect graph.stages() fails Cycle { vertices: [3] }
 }
 
 test "replacing the center of a listed star gives one product" {
