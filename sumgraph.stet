@@ -5,37 +5,45 @@
 
 pub module
 
-part src/shapes, src/folding, src/neighbors, src/vertex_edits, src/edge_edits, src/absorbing
-part src/all_edges, src/edge_filter, src/comparing, src/simplifying, proofs/substitution
-part src/summands
-part src/components
-part src/splitting
-part src/regrouping
-part src/rebuilding
-part src/compacting
-part src/hubs
-part src/routes
-part src/planning
-part src/booking
-part proofs/routing
-part proofs/timing
+part src/shapes
+
+// Reading an expression, and taking it apart.
+part src/expression/folding, src/expression/summands, src/expression/components
+part src/expression/absorbing
+
+// Questions about vertices and edges. Those about all the edges sweep a network, in src/network/.
+part src/queries/neighbors, src/queries/all_edges, src/queries/comparing
+
+// Edits, and what keeps their results compact.
+part src/edits/vertex_edits, src/edits/edge_edits, src/edits/edge_filter
+part src/compactness/splitting, src/compactness/regrouping, src/compactness/compacting
+part src/compactness/rebuilding, src/compactness/hubs
+
+// Shortening an expression, which only happens when the user asks for it.
+part src/simplifier/simplifying
+
+// Routes, stages and schedules.
+part src/planning/routes, src/planning/planning, src/planning/booking
+
+// Lemmas, which are never compiled.
+part proofs/substitution, proofs/routing, proofs/timing
 
 import graph { UnionFind }
-import ./src/blocks { Block, any_has_edge, merge_blocks }
-import ./src/chains { Chains, Wait, are_durations, chain_adds_up }
-import ./src/circuit { Circuit }
-import ./src/columns { block_per_target }
-import ./src/factoring
-import ./src/merging
-import ./src/network { Network }
-import ./src/ordering { visiting_order }
-import ./src/postfix {
+import ./src/compactness/blocks { Block, any_has_edge, merge_blocks }
+import ./src/compactness/columns { block_per_target }
+import ./src/compactness/runs { covers, list_numbers }
+import ./src/expression/postfix {
   Operator, Token, Tree, concatenate, operands_after, pop_operand, pop_operands,
 }
-import ./src/runs { covers, list_numbers }
-import ./src/search { Search }
-import ./src/sweep { Sweep }
-import ./src/terms { Terms }
+import ./src/network/network { Network }
+import ./src/network/ordering { visiting_order }
+import ./src/network/sweep { Sweep }
+import ./src/planning/chains { Chains, Wait, are_durations, chain_adds_up }
+import ./src/planning/circuit { Circuit }
+import ./src/planning/search { Search }
+import ./src/simplifier/factoring
+import ./src/simplifier/merging
+import ./src/simplifier/terms { Terms }
 
 pub type Graph<V: Key + Copy + Owned> { tokens: Deque<Token<V>>, tree: ProofOnly<Tree<V>> }
   claim identical(@tokens.items(), @tree.tokens())

@@ -2,7 +2,7 @@
 // next, and those are where runs of sources begin and end.
 import ./blocks { Block, add_block, any_has_edge }
 import ./runs { Run, covers }
-import ./sweep { Sweep }
+import ../network/sweep { Sweep }
 
 // The sources that a sweep has found for one target. If the current source is one, its run is open.
 data Column { runs: List<Run> = [], open_since: Int? = none }

@@ -8,7 +8,7 @@
 part sweep_proof
 
 import graph
-import ../proofs/paths { leads }
+import ../../proofs/paths { leads }
 import ./network { Network, settled_is_reached }
 
 pub type Sweep {

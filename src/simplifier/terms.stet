@@ -1,7 +1,7 @@
 // The simplifier's form of an expression. Each distinct subexpression is stored once and has an id,
 // so comparing two takes one step. A sum forgets the order and the repeats of its summands.
-import ../sumgraph { Graph }
-import ./postfix { Operator, concatenate, pop_operand, pop_operands }
+import ../../sumgraph { Graph }
+import ../expression/postfix { Operator, concatenate, pop_operand, pop_operands }
 
 pub type Id = Int
 pub data Product { left: Id, right: Id }

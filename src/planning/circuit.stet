@@ -2,8 +2,8 @@
 // follows a route through the graph, so searching it costs what the expression does.
 
 import graph
-import ../proofs/paths
-import ./network { Network }
+import ../../proofs/paths
+import ../network/network { Network }
 
 pub type Circuit {
   pub readonly vertex_count: Size,

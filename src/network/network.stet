@@ -6,8 +6,8 @@
 
 part network_proof
 
-import ../proofs/paths { Link, leads, leads_to_any }
-import ./postfix { Operator, Token, Tree, operands_after, pop_operands }
+import ../../proofs/paths { Link, leads, leads_to_any }
+import ../expression/postfix { Operator, Token, Tree, operands_after, pop_operands }
 
 // Vertices are numbered from 0 to n - 1. The nodes are their n starts, their n ends, and then the
 // fans and gates.

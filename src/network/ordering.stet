@@ -4,8 +4,8 @@
 // The mentions of vertices are laid out along a line, so that the distance between two of them is
 // at least what it costs to move from one to the other. A vertex can be at many places on that
 // line. Vertices are sorted by which stretches of it they're in, from long stretches to short ones.
-import ../sumgraph { Graph }
-import ./postfix { concatenate }
+import ../../sumgraph { Graph }
+import ../expression/postfix { concatenate }
 
 // `reach` is how many mentions this one has an edge to.
 data Mention { vertex: Int, reach: Int, place: Int }
