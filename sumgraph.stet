@@ -15,7 +15,7 @@ part src/expression/absorbing
 part src/queries/neighbors, src/queries/all_edges, src/queries/comparing
 
 // Edits, and what keeps their results compact.
-part src/edits/vertex_edits, src/edits/edge_edits, src/edits/edge_filter
+part src/edits/vertex_edits, src/edits/edge_edits, src/edits/edge_filter, src/edits/linking
 part src/compactness/splitting, src/compactness/regrouping, src/compactness/compacting
 part src/compactness/rebuilding, src/compactness/hubs
 
@@ -36,13 +36,13 @@ import ./src/expression/postfix {
   Operator, Token, Tree, concatenate, operands_after, pop_operand, pop_operands,
 }
 import ./src/network/network { Network }
-import ./src/network/ordering { visiting_order }
 import ./src/network/sweep { Sweep }
+import ./src/network/sweep_order { visiting_order }
 import ./src/planning/chains { Chains, Wait, are_durations, chain_adds_up }
 import ./src/planning/circuit { Circuit }
 import ./src/planning/search { Search }
+import ./src/simplifier/containment
 import ./src/simplifier/factoring
-import ./src/simplifier/merging
 import ./src/simplifier/terms { Terms }
 
 pub type Graph<V: Key + Copy + Owned> { tokens: Deque<Token<V>>, tree: ProofOnly<Tree<V>> }

@@ -64,8 +64,8 @@ test "rebuilding the edges at some vertices agrees with the model" (
 ) {
   model = recipe.model()
   chosen = Set.of(ends.map(end => Int(end)))
-  outgoing = recipe.graph().edges_from(chosen, limit: 100) else panic("36 edges fit")
-  incoming = recipe.graph().edges_into(chosen, limit: 100) else panic("36 edges fit")
+  outgoing = recipe.graph().rebuilt_outgoing(chosen, limit: 100) else panic("36 edges fit")
+  incoming = recipe.graph().rebuilt_incoming(chosen, limit: 100) else panic("36 edges fit")
   expect observe(outgoing)
     == Model { ..model, edges: model.edges.filter(edge => chosen.has(edge.0)) }
   expect observe(incoming)
@@ -74,8 +74,8 @@ test "rebuilding the edges at some vertices agrees with the model" (
 
 test "a listed biclique is rebuilt as one product, if the limit allows" {
   listed = Graph.of_edges(Graph.biclique([1, 2, 3], [4, 5, 6]).edges())
-  expect listed.edges_from(listed.vertices(), limit: 6)?.size() == 6
-  expect listed.edges_from(listed.vertices(), limit: 5) is none
+  expect listed.rebuilt_outgoing(listed.vertices(), limit: 6)?.size() == 6
+  expect listed.rebuilt_outgoing(listed.vertices(), limit: 5) is none
 }
 
 test "rebuilding is given up if it would take as long as the edges" {
@@ -85,7 +85,7 @@ test "rebuilding is given up if it would take as long as the edges" {
     graph = graph.overlay(Graph.clique(order))
   }
 
-  expect graph.edges_from(graph.vertices(), limit: Int.max_value()) is none
+  expect graph.rebuilt_outgoing(graph.vertices(), limit: Int.max_value()) is none
 }
 
 test "summands are in one component if shared vertices link them" {

@@ -36,9 +36,9 @@ fn Graph.compacted(self) -> Graph<V> {
   if @size() <= few_mentions * vertices.size { return self }
 
   limit = @size() * 2 / 3
-  if @edges_from(vertices, limit) is some(smaller) {
-    return smaller.edges_into(vertices, smaller.size()) else smaller
+  if @rebuilt_outgoing(vertices, limit) is some(smaller) {
+    return smaller.rebuilt_incoming(vertices, smaller.size()) else smaller
   }
 
-  @edges_into(vertices, limit) else @rebuilt_around_hubs(vertices, limit) else self
+  @rebuilt_incoming(vertices, limit) else @rebuilt_around_hubs(vertices, limit) else self
 }

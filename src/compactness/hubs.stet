@@ -13,8 +13,8 @@ fn Graph.rebuilt_around_hubs(self, vertices: Set<V>, limit: Int) -> Graph<V>? {
   hubs = find_hubs(@tokens, long_list: vertices.size / 16)
   if hubs.is_empty() or hubs.size > vertices.size / 4 { return none }
 
-  outgoing = try @edges_from(hubs, limit)
-  incoming = try @edges_into(hubs, limit)
+  outgoing = try @rebuilt_outgoing(hubs, limit)
+  incoming = try @rebuilt_incoming(hubs, limit)
   rest = @filter_vertices(vertex => not hubs.has(vertex))
   graph = rest.overlay(outgoing).overlay(incoming).absorb_vertices()
   if graph.size() <= limit { graph } else { none }

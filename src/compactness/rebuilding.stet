@@ -9,7 +9,7 @@ const steps_per_entry = 32
 
 // All the vertices, and the edges from these sources. It's best at targets that have nearly the
 // same sources. Returns none if the edges would take more entries than the limit.
-fn Graph.edges_from(self, sources: Set<V>, limit: Int) -> Graph<V>? {
+fn Graph.rebuilt_outgoing(self, sources: Set<V>, limit: Int) -> Graph<V>? {
   claim if result is some(graph) {
     (every x: V { graph.is_vertex(x) == @is_vertex(x) }) and every x: V {
       every y: V { graph.is_edge(x, y) == (@is_edge(x, y) and sources.has(x)) }
@@ -42,14 +42,14 @@ fn Graph.edges_from(self, sources: Set<V>, limit: Int) -> Graph<V>? {
 
 // The same for the edges into these targets. It's best at sources that have nearly the same
 // targets.
-fn Graph.edges_into(self, targets: Set<V>, limit: Int) -> Graph<V>? {
+fn Graph.rebuilt_incoming(self, targets: Set<V>, limit: Int) -> Graph<V>? {
   claim if result is some(graph) {
     (every x: V { graph.is_vertex(x) == @is_vertex(x) }) and every x: V {
       every y: V { graph.is_edge(x, y) == (@is_edge(x, y) and targets.has(y)) }
     }
   }
 
-  (try @reversed().edges_from(targets, limit)).reversed()
+  (try @reversed().rebuilt_outgoing(targets, limit)).reversed()
 }
 
 // A product for each block. Its sources are places in `order`, and its targets in `vertices`.

@@ -3,7 +3,8 @@
 part of sumgraph
 
 // Keeps the edges that pass the test, and all the vertices. It has to ask about every edge, and may
-// ask more than once, but only the products that lose edges are rewritten.
+// ask more than once. It rewrites the products that lose edges, and if that makes the graph larger,
+// compacting may rewrite any of the others.
 pub fn Graph.filter_edges(self, keep: pure fn(V, V) -> Bool) -> Graph<V> {
   claim every x: V { result.is_vertex(x) == @is_vertex(x) }
   claim every x: V {

@@ -1,4 +1,5 @@
-// Edits to vertices, which are all made by substituting a graph for each mention of one.
+// Edits to vertices. They're made by substituting a graph for each mention of one, except that
+// `replace_vertex` turns to `replace_apart` where that many copies would be too large.
 //
 // The closures have to be pure, since a vertex can be mentioned many times, and every mention must
 // get the same answer.

@@ -49,7 +49,7 @@ pub fn Sweep.new(network: Network) -> Sweep {
   claim if network.is_ordered() { result.is_settled() }
 
   links = graph.Graph.from_edges(network.gates.size, network.links)
-    else panic("the network has fewer than 2^32 nodes and links")
+    else panic("the network has at most 2^30 nodes and links")
 
   Sweep {
     vertex_count: network.vertex_count,

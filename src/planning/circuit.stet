@@ -24,7 +24,7 @@ pub fn Circuit.new(network: Network) -> Circuit {
   count = network.vertex_count
   returns = List.filled_by(count, vertex => (count + vertex, vertex))
   links = graph.Graph.from_edges(network.gates.size, network.links + returns)
-    else panic("the network has fewer than 2^30 nodes and links")
+    else panic("the network has at most 2^30 nodes and links")
 
   Circuit { vertex_count: count, links, network: proof_only(network) }
 }

@@ -37,9 +37,10 @@ pub fn Graph.predecessors(self, vertex: V) -> Set<V> {
 
 type Direction = outgoing | incoming
 
-// A subexpression's vertices, split by whether it links them to the center, which is the vertex
-// that was asked about. A mention moves to `linked` at most once, however many products link it.
-data Split<V> { has_center: Bool, linked: Deque<V>, unlinked: Deque<V> }
+// A subexpression's vertices, in two lists by whether it links them to the center, which is the
+// vertex that was asked about. A mention moves to `linked` at most once, however many products link
+// it.
+data Neighborhood<V> { has_center: Bool, linked: Deque<V>, unlinked: Deque<V> }
 
 fn Graph.neighbors(self, center: V, direction: Direction) -> Set<V> {
   claim result.size <= @size()
@@ -48,7 +49,7 @@ fn Graph.neighbors(self, center: V, direction: Direction) -> Set<V> {
   if @is_empty() { return Set() }
   proof postfix.reads_back([], @tree)
 
-  var stack = List<Split<V>>()
+  var stack = List<Neighborhood<V>>()
   for at, token in @tokens {
     spec trees = operands_after(@tokens.items()[..at])
 
@@ -59,7 +60,7 @@ fn Graph.neighbors(self, center: V, direction: Direction) -> Set<V> {
     }
 
     match token {
-      :vertex(vertex) => stack.push(Split {
+      :vertex(vertex) => stack.push(Neighborhood {
         has_center: vertex == center,
         linked: Deque(),
         unlinked: Deque<V>.of([vertex]),
@@ -74,12 +75,12 @@ fn Graph.neighbors(self, center: V, direction: Direction) -> Set<V> {
   Set.of(pop_operand(edit stack).linked.into_list())
 }
 
-fn Split.join(
+fn Neighborhood.join(
   take self,
   operator: Operator,
-  take right: Split<V>,
+  take right: Neighborhood<V>,
   direction: Direction,
-) -> Split<V> {
+) -> Neighborhood<V> {
   if operator == :connect {
     match direction {
       :outgoing => if @has_center { right.link_all() }
@@ -87,14 +88,14 @@ fn Split.join(
     }
   }
 
-  Split {
+  Neighborhood {
     has_center: @has_center or right.has_center,
     linked: concatenate(@linked, right.linked),
     unlinked: concatenate(@unlinked, right.unlinked),
   }
 }
 
-fn Split.link_all(edit self) {
+fn Neighborhood.link_all(edit self) {
   @linked = concatenate(replace(edit @linked, Deque()), replace(edit @unlinked, Deque()))
 }
 
@@ -105,7 +106,12 @@ spec fn is_linked<V: Equal>(tree: Tree<V>, center: V, direction: Direction, x: V
   }
 }
 
-spec fn Split.describes<V: Equal>(self, tree: Tree<V>, center: V, direction: Direction) -> Bool {
+spec fn Neighborhood.describes<V: Equal>(
+  self,
+  tree: Tree<V>,
+  center: V,
+  direction: Direction,
+) -> Bool {
   @has_center == tree.is_vertex(center)
     and (every x: V {
       @linked.items().has(x) == is_linked(tree, center, direction, x)

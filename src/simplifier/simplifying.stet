@@ -11,11 +11,11 @@ pub fn Graph.simplified(self) -> Graph<V> {
   claim result.is_same(self)
 
   // A component that takes many rounds would otherwise have all the others read again in each.
-  simpler = Graph.sum_of(@components().map(component => component.simplified_whole()))
+  simpler = Graph.sum_of(@components().map(component => component.simplified_component()))
   if simpler.size() < @size() { simpler } else { self }
 }
 
-fn Graph.simplified_whole(self) -> Graph<V> {
+fn Graph.simplified_component(self) -> Graph<V> {
   claim result.is_same(self)
 
   // No expression is smaller than one that mentions each vertex once.
@@ -61,8 +61,8 @@ fn Graph.rewritten(self, rule: Rule) -> Graph<V> {
   if rule == :factor_outward { root = store.rewrite_outward(root, factoring.factor_whole) }
   store.to_graph(root, vertices, (edit terms, products) => match rule {
     :factor_inward | :factor_outward => factoring.factor_whole(edit terms, products)
-    :trim_repeats => merging.trim_repeats(edit terms, products)
-    :nest => merging.nest(edit terms, products)
+    :trim_repeats => containment.trim_repeats(edit terms, products)
+    :nest => containment.nest(edit terms, products)
     :factor_parts => factoring.factor_parts(edit terms, products)
   })
 }

@@ -96,7 +96,7 @@ pub fn Terms.sum(edit self, parts: [Id]) -> Id {
 }
 
 // Operands that are all joined by the same operator, however they were grouped.
-data Run { operator: Operator, operands: Deque<Id> }
+data Series { operator: Operator, operands: Deque<Id> }
 
 // Stores a graph's expression, with each vertex as its position in `vertices`. Returns none if it's
 // empty.
@@ -105,41 +105,46 @@ pub fn Terms.add_graph<V: Key + Copy + Owned>(
   graph: Graph<V>,
   edit vertices: Set<V>,
 ) -> Id? {
-  whole = try graph.fold<Run>((take node) => match take node {
+  whole = try graph.fold<Series>((take node) => match take node {
     :vertex(vertex) => {
       vertices.add(vertex)
       number = vertices.position(vertex) else panic("it was just added")
-      Run {
+      Series {
         operator: :overlay,
         operands: Deque<Id>.of([@sizes.position_or_insert(:vertex(number), 1)]),
       }
     }
-    :overlay(left, right) => @join_runs(:overlay, left, right)
-    :connect(left, right) => @join_runs(:connect, left, right)
+    :overlay(left, right) => @join_series(:overlay, left, right)
+    :connect(left, right) => @join_series(:connect, left, right)
   })
 
-  @close_run(whole)
+  @close_series(whole)
 }
 
-fn Terms.join_runs(edit self, operator: Operator, take left: Run, take right: Run) -> Run {
-  Run {
+fn Terms.join_series(
+  edit self,
+  operator: Operator,
+  take left: Series,
+  take right: Series,
+) -> Series {
+  Series {
     operator,
     operands: concatenate(@operands_for(operator, left), @operands_for(operator, right)),
   }
 }
 
-fn Terms.operands_for(edit self, operator: Operator, take run: Run) -> Deque<Id> {
-  if run.operator == operator or run.operands.size == 1 {
-    run.operands
+fn Terms.operands_for(edit self, operator: Operator, take series: Series) -> Deque<Id> {
+  if series.operator == operator or series.operands.size == 1 {
+    series.operands
   } else {
-    Deque<Id>.of([@close_run(run)])
+    Deque<Id>.of([@close_series(series)])
   }
 }
 
 // Products are grouped to the right, so that `left` is the first factor.
-fn Terms.close_run(edit self, take run: Run) -> Id {
-  var operands = run.operands.into_list()
-  if run.operator == :overlay { return @sum(operands) }
+fn Terms.close_series(edit self, take series: Series) -> Id {
+  var operands = series.operands.into_list()
+  if series.operator == :overlay { return @sum(operands) }
 
   var right = pop_operand(edit operands)
   for left in reverse operands { right = @product(Product { left, right }) }
@@ -169,7 +174,7 @@ pub fn Terms.rewrite_outward(
   new_ids[root]
 }
 
-type Step = write(Id) | join(Operator)
+type Instruction = write(Id) | join(Operator)
 
 // Writes a term out as a graph, from the top down. In each sum, it first replaces the products with
 // the terms that `rewrite` returns for them, and then carries on inside those.
@@ -179,17 +184,20 @@ pub fn Terms.to_graph<V: Key + Copy + Owned>(
   vertices: Set<V>,
   rewrite: fn(edit Terms, [Product]) -> List<Id>,
 ) -> Graph<V> {
-  var steps: List<Step> = [:write(root)], written = List<Graph<V>>()
-  while steps.pop() is some(step) {
-    match step {
+  var pending: List<Instruction> = [:write(root)], written = List<Graph<V>>()
+  while pending.pop() is some(instruction) {
+    match instruction {
       :write(id) => match @get(id) {
         :vertex(number) => written.push(Graph<V>.vertex(vertices.key_at(number)))
         :product(product) =>
-          steps.extend([:join(:connect), :write(product.right), :write(product.left)])
+          pending.extend([:join(:connect), :write(product.right), :write(product.left)])
         :sum(_) => {
           summands = @rewrite_sum(id, rewrite)
-          for summand in reverse summands[1..] { steps.extend([:join(:overlay), :write(summand)]) }
-          steps.push(:write(summands[0]))
+          for summand in reverse summands[1..] {
+            pending.extend([:join(:overlay), :write(summand)])
+          }
+
+          pending.push(:write(summands[0]))
         }
       }
       :join(operator) => {

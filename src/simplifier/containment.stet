@@ -1,4 +1,5 @@
-// Rewrites that merge a product into a larger one in the same sum.
+// Rewrites for a product whose sources, or all its vertices, are contained in an operand of another
+// product in the same sum.
 import ./terms { Id, Product, Terms }
 
 // `a * x + (a + b) * x` has the edges from a to x twice. If one product's sources are all among

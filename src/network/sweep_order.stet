@@ -51,10 +51,12 @@ fn rank_vertices(take mentions: List<Mention>, count: Size) -> List<Int> {
 fn lay_out<V: Key + Copy + Owned>(graphs: [read Graph<V>], vertices: Set<V>) -> List<Mention> {
   var mentions = List<Mention>(), reach = 0, place = 0
   for graph in graphs {
-    for step in steps_through(graph, vertices) {
-      reach += step.change
-      place += step.change.abs()
-      if reach > 0 { mentions.push(Mention { vertex: step.vertex, reach, place }) }
+    for shift in shifts_through(graph, vertices) {
+      reach += shift.change
+      place += shift.change.abs()
+      if reach > 0 {
+        mentions.push(Mention { vertex: shift.vertex, reach, place })
+      }
     }
   }
 
@@ -62,25 +64,28 @@ fn lay_out<V: Key + Copy + Owned>(graphs: [read Graph<V>], vertices: Set<V>) -> 
 }
 
 // A mention, and how much further it reaches than the one before it.
-data Step { vertex: Int, change: Int }
+data Shift { vertex: Int, change: Int }
 
 // The mentions from left to right, but with the larger operand of each sum first. That leaves a
 // deep expression's small parts for the way back out, and keeps the line's length to n log n.
-fn steps_through<V: Key + Copy + Owned>(graph: Graph<V>, vertices: Set<V>) -> Deque<Step> {
-  graph.fold<Deque<Step>>((take node) => match take node {
+fn shifts_through<V: Key + Copy + Owned>(graph: Graph<V>, vertices: Set<V>) -> Deque<Shift> {
+  graph.fold<Deque<Shift>>((take node) => match take node {
     :vertex(vertex) => Deque.of([
-      Step { vertex: vertices.position(vertex) else panic("every vertex has a number"), change: 0 },
+      Shift {
+        vertex: vertices.position(vertex) else panic("every vertex has a number"),
+        change: 0,
+      },
     ])
     :overlay(left, right) => if left.size >= right.size {
       concatenate(left, right)
     } else {
       concatenate(right, left)
     }
-    :connect(left, right) => connect_steps(left, right)
+    :connect(left, right) => connect_shifts(left, right)
   }) else Deque()
 }
 
-fn connect_steps(take left: Deque<Step>, take right: Deque<Step>) -> Deque<Step> {
+fn connect_shifts(take left: Deque<Shift>, take right: Deque<Shift>) -> Deque<Shift> {
   left[0].change += right.size
   right[0].change -= right.size
   concatenate(left, right)
