@@ -2,10 +2,6 @@
 
 part of sumgraph
 
-spec fn Graph.is_numbered_by(self, vertices: Set<V>) -> Bool {
-  every x: V { vertices.has(x) == @is_vertex(x) }
-}
-
 // What a finished search says of a circuit, said of the graph.
 spec fn Graph.is_searched_by(self, search: Search, vertices: Set<V>) -> Bool {
   count = vertices.size

@@ -92,7 +92,7 @@ spec fn Graph.is_covered(
   vertices: Set<V>,
   keep: pure fn(V, V) -> Bool,
 ) -> Bool {
-  (every x: V { vertices.has(x) == @is_vertex(x) }) and every x in 0..vertices.size {
+  @is_numbered_by(vertices) and every x in 0..vertices.size {
     every y in 0..vertices.size {
       cover.has(x)
         or cover.has(y)

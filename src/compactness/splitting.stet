@@ -6,10 +6,7 @@ part of sumgraph
 // across its longer side, and any other product is worn down to bicliques, however it's nested.
 fn Graph.split(self) -> Graph<V> {
   claim result.size() <= 2 * @size()
-  claim every x: V { result.is_vertex(x) == @is_vertex(x) }
-  claim every x: V {
-    every y: V { result.is_edge(x, y) == @is_edge(x, y) }
-  }
+  claim result.is_same(self)
 
   place = place_to_cut(@tokens) else return self
   Cut { rest, part, sources, targets } = @cut_at(place)

@@ -181,7 +181,6 @@ pub fn Graph.reverse_edge(self, from: V, to: V) -> Graph<V> {
 // Puts a graph in place of an edge, with an edge from `from` to each of its vertices, and from each
 // of those to `to`.
 pub fn Graph.replace_edge(self, from: V, to: V, between: Graph<V>) -> Graph<V> {
-  claim result.size() <= 4 * @size() + 2 + 2 * between.size()
   claim result.size()
     <= @remove_edge(from, to).size() + 2 + between.size() + between.vertices().size
   claim if not @is_edge(from, to) { identical(result, self) }

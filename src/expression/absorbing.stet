@@ -9,10 +9,7 @@ data OpenSum<V: Key + Copy + Owned> { graph: Graph<V>, mentioned: Set<V>, alone:
 
 fn Graph.absorb_vertices(self) -> Graph<V> {
   claim result.size() <= @size()
-  claim every x: V { result.is_vertex(x) == @is_vertex(x) }
-  claim every x: V {
-    every y: V { result.is_edge(x, y) == @is_edge(x, y) }
-  }
+  claim result.is_same(self)
 
   if @is_empty() { return Graph.empty() }
   proof postfix.reads_back([], @tree)

@@ -47,24 +47,3 @@ fn number_components<V: Key + Copy + Owned>(graphs: [Graph<V>]) -> List<Int> {
   var numbers = Map<Int, Int>()
   linked.labels(graphs.size).map(root => numbers.get_or_insert(root, numbers.size))
 }
-
-fn Graph.sum_of(take parts: List<Graph<V>>) -> Graph<V> {
-  claim result.is_sum_of(parts)
-
-  var sum = Graph<V>.empty()
-  for each in take parts { sum = sum.overlay(each) }
-
-  sum
-}
-
-spec fn Graph.is_sum_of(self, parts: [Graph<V>]) -> Bool {
-  @size() == parts.sum(each => each.tree.size())
-    and (every x: V {
-      @is_vertex(x) == any each in parts { each.is_vertex(x) }
-    })
-    and every x: V {
-      every y: V {
-        @is_edge(x, y) == any each in parts { each.is_edge(x, y) }
-      }
-    }
-}

@@ -49,16 +49,7 @@ spec fn Graph.is_overlay_of(self, a: Graph<V>, b: Graph<V>) -> Bool {
 // From last to first. Reading backward meets each operator before its operands, so a product's
 // tokens can be copied whole.
 fn Graph.summands(self) -> List<Graph<V>> {
-  claim result.sum(each => each.tree.size()) == @size()
-  claim every x: V {
-    @is_vertex(x) == any each in result { each.is_vertex(x) }
-  }
-
-  claim every x: V {
-    every y: V {
-      @is_edge(x, y) == any each in result { each.is_edge(x, y) }
-    }
-  }
+  claim @is_sum_of(result)
 
   var summands = List<Graph<V>>(), end = @tokens.size
   if @is_empty() { return summands }
@@ -98,4 +89,25 @@ fn Graph.summands(self) -> List<Graph<V>> {
   }
 
   summands
+}
+
+fn Graph.sum_of(take parts: List<Graph<V>>) -> Graph<V> {
+  claim result.is_sum_of(parts)
+
+  var sum = Graph<V>.empty()
+  for each in take parts { sum = sum.overlay(each) }
+
+  sum
+}
+
+spec fn Graph.is_sum_of(self, parts: [Graph<V>]) -> Bool {
+  @size() == parts.sum(each => each.tree.size())
+    and (every x: V {
+      @is_vertex(x) == any each in parts { each.is_vertex(x) }
+    })
+    and every x: V {
+      every y: V {
+        @is_edge(x, y) == any each in parts { each.is_edge(x, y) }
+      }
+    }
 }

@@ -66,6 +66,8 @@ pub fn Graph.edges(self) -> List<(V, V)> {
     every y: V { result.has((x, y)) == @is_edge(x, y) }
   }
 
+  // This repeats `each_edge`'s loop for the sake of the proof. A closure's invariant can't say
+  // which edges have been visited, so a list that's built by `each_edge` couldn't be proved right.
   vertices = @vertices()
   var edges = List<(V, V)>(), cursor = @sweep(vertices)
   order = visiting_order([self], vertices)

@@ -19,6 +19,11 @@ pub fn Graph.vertices(self) -> Set<V> {
   vertices
 }
 
+// Code that works on numbers takes a set of just the graph's vertices, and goes by their positions.
+spec fn Graph.is_numbered_by(self, vertices: Set<V>) -> Bool {
+  every x: V { vertices.has(x) == @is_vertex(x) }
+}
+
 // The vertices that this one has an edge to. There are none if it isn't in the graph.
 pub fn Graph.successors(self, vertex: V) -> Set<V> {
   claim result.size <= @size()
