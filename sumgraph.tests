@@ -31,7 +31,7 @@ test "a sum is taken apart however it's grouped, but not inside a product" {
     .overlay(Graph.biclique([2, 3], [4]).overlay(Graph<Int>.vertex(5)))
     .overlay(Graph<Int>.edge(6, 7))
 
-  expect graph.summands().map(summand => "{summand}") == ["6 * 7", "5", "(2 + 3) * 4", "1"]
+  expect graph.summands().map(summand => "{summand}") == ["1", "(2 + 3) * 4", "5", "6 * 7"]
   (products, alone) = graph.partition(summand => summand.size() > 1)
   expect "{products}" == "(2 + 3) * 4 + 6 * 7"
   expect "{alone}" == "1 + 5"

@@ -17,15 +17,17 @@ fn Graph.split_each(self) -> Graph<V> {
   claim result.is_same(self)
 
   var graph = Graph<V>.empty()
-  summands = @summands()
-  for at, summand in summands {
+  summands = @summands().into_list()
+
+  // This groups the sum to the right, and that matters for the same reason as in `partition`.
+  for at, summand in reverse summands {
     invariant every x: V {
-      graph.is_vertex(x) == any each in summands[..at] { each.is_vertex(x) }
+      graph.is_vertex(x) == any each in summands[at..] { each.is_vertex(x) }
     }
 
     invariant every x: V {
       every y: V {
-        graph.is_edge(x, y) == any each in summands[..at] { each.is_edge(x, y) }
+        graph.is_edge(x, y) == any each in summands[at..] { each.is_edge(x, y) }
       }
     }
 

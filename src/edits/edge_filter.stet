@@ -47,15 +47,16 @@ fn Graph.filter_in_pieces(
   claim if @is_covered(cover, vertices, keep) { result.is_filtered(self, keep) }
 
   var done = Graph<V>.empty(), pending = @summands(), limit = Int(@size())
-  while pending.pop() is some(piece) {
+  while pending.pop_front() is some(piece) {
     invariant every x: V {
-      @is_vertex(x) == (done.is_vertex(x) or any each in pending { each.is_vertex(x) })
+      @is_vertex(x) == (done.is_vertex(x) or any each in pending.items() { each.is_vertex(x) })
     }
 
     invariant every x: V {
       every y: V {
         (@is_edge(x, y) and keep(x, y))
-          == (done.is_edge(x, y) or (keep(x, y) and any each in pending { each.is_edge(x, y) }))
+          == (done.is_edge(x, y)
+            or (keep(x, y) and any each in pending.items() { each.is_edge(x, y) }))
       }
     }
 
@@ -70,7 +71,7 @@ fn Graph.filter_in_pieces(
     if piece.filter_piece(keep, piece_growth(done.size() / @size())) is some(filtered) {
       done = done.overlay(filtered)
     } else {
-      pending.append(piece.split().summands())
+      pending = concatenate(piece.split().summands(), pending)
     }
   }
 

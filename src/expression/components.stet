@@ -7,8 +7,8 @@ part of sumgraph
 fn Graph.components(self) -> List<Graph<V>> {
   claim @is_sum_of(result)
 
-  var summands = @summands(), components = List<Graph<V>>()
-  summands.reverse()
+  var components = List<Graph<V>>()
+  summands = @summands().into_list()
   numbers = number_components(summands)
   spec all = summands
   for at, summand in take summands {

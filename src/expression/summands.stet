@@ -14,19 +14,26 @@ fn Graph.partition(self, passes: pure fn(Graph<V>) -> Bool) -> (Graph<V>, Graph<
     }
   }
 
-  var chosen = Graph<V>.empty(), others = Graph<V>.empty()
-  summands = @summands()
-  spec all = summands
-  for at, summand in take summands {
-    invariant chosen.size() + others.size() == all[..at].sum(each => each.tree.size())
+  var chosen = Graph<V>.empty(), others = Graph<V>.empty(), pending = @summands()
+
+  // Going from the back groups each sum to the right. Any grouping gives the same graph, but `fold`
+  // shows it, and it steers the order of a sweep and so the sizes that later edits give.
+  while pending.pop_back() is some(summand) {
+    invariant chosen.size() + others.size() + pending.items().sum(each => each.tree.size())
+      == @size()
     invariant every x: V {
-      (chosen.is_vertex(x) or others.is_vertex(x)) == any each in all[..at] { each.is_vertex(x) }
+      @is_vertex(x)
+        == (chosen.is_vertex(x)
+          or others.is_vertex(x)
+          or any each in pending.items() { each.is_vertex(x) })
     }
 
     invariant every x: V {
       every y: V {
-        (chosen.is_edge(x, y) or others.is_edge(x, y))
-          == any each in all[..at] { each.is_edge(x, y) }
+        @is_edge(x, y)
+          == (chosen.is_edge(x, y)
+            or others.is_edge(x, y)
+            or any each in pending.items() { each.is_edge(x, y) })
       }
     }
 
@@ -46,12 +53,12 @@ spec fn Graph.is_overlay_of(self, a: Graph<V>, b: Graph<V>) -> Bool {
   }
 }
 
-// From last to first. Reading backward meets each operator before its operands, so a product's
-// tokens can be copied whole.
-fn Graph.summands(self) -> List<Graph<V>> {
-  claim @is_sum_of(result)
+// In the order that they're written. It reads backward, which meets each operator before its
+// operands, so that a product's tokens can be copied whole.
+fn Graph.summands(self) -> Deque<Graph<V>> {
+  claim @is_sum_of(result.items())
 
-  var summands = List<Graph<V>>(), end = @tokens.size
+  var summands = Deque<Graph<V>>(), end = @tokens.size
   if @is_empty() { return summands }
 
   spec var unread: [Tree<V>] = [@tree]
@@ -59,17 +66,18 @@ fn Graph.summands(self) -> List<Graph<V>> {
     invariant 0 <= end <= @tokens.size
       and identical(@tokens.items()[..end], postfix.written(unread))
     invariant every tree in unread { tree.has_no_gaps() }
-    invariant summands.sum(each => each.tree.size()) + unread.sum(tree => tree.size()) == @size()
+    invariant summands.items().sum(each => each.tree.size()) + unread.sum(tree => tree.size())
+      == @size()
     invariant every x: V {
       @is_vertex(x)
-        == ((any each in summands { each.is_vertex(x) })
+        == ((any each in summands.items() { each.is_vertex(x) })
           or any tree in unread { tree.is_vertex(x) })
     }
 
     invariant every x: V {
       every y: V {
         @is_edge(x, y)
-          == ((any each in summands { each.is_edge(x, y) })
+          == ((any each in summands.items() { each.is_edge(x, y) })
             or any tree in unread { tree.is_edge(x, y) })
       }
     }
@@ -82,7 +90,7 @@ fn Graph.summands(self) -> List<Graph<V>> {
     } else {
       start = postfix.operand_start(@tokens, end, proof_only(last))
       tokens = Deque.of(List.filled_by(end - start, i => copy @tokens[start + i]))
-      summands.push(Graph { tokens, tree: proof_only(last) })
+      summands.push_front(Graph { tokens, tree: proof_only(last) })
       spec unread = earlier
       end = start
     }
