@@ -30,6 +30,7 @@ part proofs/substitution, proofs/routing, proofs/timing
 
 import graph { UnionFind }
 import ./src/compactness/blocks { Block, any_has_edge, merge_blocks }
+import ./src/compactness/budget { Budget }
 import ./src/compactness/columns { block_per_target }
 import ./src/compactness/runs { covers, list_numbers }
 import ./src/expression/postfix {

@@ -6,16 +6,25 @@ part of sumgraph
 
 // Compacts the result of an edit, if the edit took its size past a milestone. As with a list that
 // doubles its capacity, the cost of that is spread over the entries that were added.
-fn Graph.compacted_since(take self, earlier_size: Int) -> Graph<V> {
+//
+// `input_size` adds up the graphs that the edit was made from, including one that it put in. So
+// only the neighbors that it wrote out count as added, and not what the user asked to add.
+fn Graph.compacted_since(take self, input_size: Int) -> Graph<V> {
   claim result.is_same(self) and result.size() <= @size()
 
-  // Looking a little further back catches a milestone that was passed just before this edit, as by
-  // connecting a vertex.
-  added = @size() - earlier_size
-  if added <= 0 or last_milestone(@size()) <= earlier_size - added / 4 { return self }
+  if not passes_milestone(input_size, @size()) { return self }
 
   compacted = Graph.sum_of(@components().map(component => component.compacted()))
   if compacted.size() < @size() { compacted } else { self }
+}
+
+// Looking back a little, by what the edit added divided by this, catches a milestone that was
+// passed just before the edit, as by connecting a vertex.
+const look_back_divisor = 4
+
+fn passes_milestone(input_size: Int, size: Size) -> Bool {
+  added = size - input_size
+  added > 0 and last_milestone(size) > input_size - added / look_back_divisor
 }
 
 // The milestones are 2, 3, 4, 6, 8, 12, 16 and so on.

@@ -84,7 +84,7 @@ pub fn Graph.remove_edge(self, from: V, to: V) -> Graph<V> {
   // An end that's left alone would stay behind each time an edge was added and removed again.
   if others.has_vertex(from) { edited = edited.remove_if_alone(from) }
   if others.has_vertex(to) { edited = edited.remove_if_alone(to) }
-  others.overlay(edited).compacted_since(@size())
+  others.overlay(edited).compacted_since(input_size: @size())
 }
 
 // Writing out this many edges costs too little to be worth splitting a product.
@@ -201,8 +201,11 @@ pub fn Graph.replace_edge(self, from: V, to: V, between: Graph<V>) -> Graph<V> {
   }
 
   if not @has_edge(from, to) { return self }
+
+  // Removing has had its own turn to compact, so only what's added after it counts here.
   removed = @remove_edge(from, to)
-  removed.overlay(between.linked([from], [to])).compacted_since(removed.size() + between.size())
+  replaced = removed.overlay(between.linked([from], [to]))
+  replaced.compacted_since(input_size: removed.size() + between.size())
 }
 
 // Removes an edge, and merges `to` into `from`. An edge in the other direction becomes a loop.

@@ -13,7 +13,9 @@ pub fn Graph.filter_edges(self, keep: pure fn(V, V) -> Bool) -> Graph<V> {
 
   (products, others) = @partition(summand => not summand.keeps_all(keep))
   if products.is_empty() { return self }
-  others.overlay(products.filter_products(keep)).absorb_vertices().compacted_since(@size())
+
+  filtered = others.overlay(products.filter_products(keep)).absorb_vertices()
+  filtered.compacted_since(input_size: @size())
 }
 
 spec fn Graph.is_filtered(self, graph: Graph<V>, keep: pure fn(V, V) -> Bool) -> Bool {
@@ -36,8 +38,7 @@ fn Graph.filter_products(self, keep: pure fn(V, V) -> Bool) -> Graph<V> {
 }
 
 // Splits pieces until each can be filtered. Where products overlap or the filter has no pattern,
-// regrouping the whole can do better. So that's tried each time the pieces have doubled in size,
-// which stops them from growing far beyond it.
+// regrouping the whole can do better. So that's tried now and then, and once more at the end.
 fn Graph.filter_in_pieces(
   self,
   cover: Set<Int>,
@@ -46,7 +47,7 @@ fn Graph.filter_in_pieces(
 ) -> Graph<V> {
   claim if @is_covered(cover, vertices, keep) { result.is_filtered(self, keep) }
 
-  var done = Graph<V>.empty(), pending = @summands(), limit = Int(@size())
+  var done = Graph<V>.empty(), pending = @summands(), budget = Budget.new(@size())
   while pending.pop_front() is some(piece) {
     invariant every x: V {
       @is_vertex(x) == (done.is_vertex(x) or any each in pending.items() { each.is_vertex(x) })
@@ -60,15 +61,13 @@ fn Graph.filter_in_pieces(
       }
     }
 
-    if done.size() > limit {
-      limit *= 2
-
-      // Pieces that have grown this far will be compacted, so they're given up sooner.
-      allowed = if limit > 32 * @size() { 2 * limit } else { limit }
-      if @regrouped(cover, vertices, keep, allowed) is some(whole) { return whole }
+    if budget.next_limit_for_whole(done.size()) is some(limit)
+        and @regrouped(cover, vertices, keep, limit) is some(whole) {
+      return whole
     }
 
-    if piece.filter_piece(keep, piece_growth(done.size() / @size())) is some(filtered) {
+    if piece.filter_piece(keep, budget.limit_for_piece(piece.size(), done.size()))
+        is some(filtered) {
       done = done.overlay(filtered)
     } else {
       pending = concatenate(piece.split().summands(), pending)
@@ -79,13 +78,8 @@ fn Graph.filter_in_pieces(
   @regrouped(cover, vertices, keep, limit: pieces.size()) else pieces
 }
 
-// Up to about three times its size, regrouping a piece adds less than splitting it would. But if
-// the filter goes by groups that are mixed all through the piece, both halves have all the groups,
-// and splitting only ends in a list of edges. So the more it has added, the more a piece may grow.
-fn piece_growth(growth_so_far: Size) -> Int { max(3, growth_so_far.isqrt()) }
-
 // Returns none if the piece should be split first. A small one never has edges enough for that.
-fn Graph.filter_piece(self, keep: pure fn(V, V) -> Bool, growth: Int) -> Graph<V>? {
+fn Graph.filter_piece(self, keep: pure fn(V, V) -> Bool, limit: Int) -> Graph<V>? {
   claim if result is some(filtered) { filtered.is_filtered(self, keep) }
 
   if @keeps_all(keep) { return self }
@@ -93,7 +87,7 @@ fn Graph.filter_piece(self, keep: pure fn(V, V) -> Bool, growth: Int) -> Graph<V
   // Finding a smaller cover would visit all of a piece's edges, each time that it's split.
   vertices = @vertices()
   cover = Set.of(List.filled_by(vertices.size, at => at))
-  @regrouped(cover, vertices, keep, limit: growth * @size())
+  @regrouped(cover, vertices, keep, limit)
 }
 
 fn Graph.keeps_all(self, keep: pure fn(V, V) -> Bool) -> Bool {

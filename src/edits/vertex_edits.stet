@@ -146,17 +146,40 @@ pub fn Graph.replace_vertex(self, vertex: V, replacement: Graph<V>) -> Graph<V> 
     }
   }
 
-  // A few copies are fine if they're little more than lists of their vertices. Otherwise the
-  // smaller result wins, since copies of a plan that was itself made of copies would multiply.
   mentions = @count_mentions(vertex)
-  copies = mentions * (replacement.size() - 1)
-  if mentions > 3 or copies > replacement.size() + 3 * replacement.vertices().size {
-    apart = @replace_apart(vertex, replacement)
-    if apart.size() <= @size() + copies {
-      return apart.compacted_since(@size() + replacement.size())
-    }
+  if copies_are_within_limits(mentions, replacement) {
+    return @replace_in_place(vertex, replacement)
   }
 
+  // Replacing apart is always within those limits, so the smaller result is too.
+  apart = @replace_apart(vertex, replacement)
+  if apart.size() > @size() + added_by_copies(mentions, replacement) {
+    return @replace_in_place(vertex, replacement)
+  }
+
+  apart.compacted_since(input_size: @size() + replacement.size())
+}
+
+// Neither of these is tuning. Each is from a limit that `replace_vertex` promises, and raising it
+// would break that claim. The first is how many copies of the new graph it may add. The second is
+// how many mentions it may add for each vertex of that graph, beyond one copy.
+const promised_copies = 3
+const promised_mentions_per_vertex = 3
+
+// A few copies are fine if they're little more than lists of their vertices. Copies of a plan that
+// was itself made of copies would multiply at each level.
+fn copies_are_within_limits<V: Key + Copy + Owned>(mentions: Int, replacement: Graph<V>) -> Bool {
+  mentions <= promised_copies
+    and added_by_copies(mentions, replacement)
+      <= replacement.size() + promised_mentions_per_vertex * replacement.vertices().size
+}
+
+fn added_by_copies<V: Key + Copy + Owned>(mentions: Int, replacement: Graph<V>) -> Int {
+  mentions * (replacement.size() - 1)
+}
+
+// Puts a copy of the replacement at each mention of the vertex.
+fn Graph.replace_in_place(self, vertex: V, replacement: Graph<V>) -> Graph<V> {
   @substitute(each => if each == vertex { copy replacement } else { Graph<V>.vertex(each) })
 }
 
