@@ -17,7 +17,7 @@ part src/queries/neighbors, src/queries/all_edges, src/queries/comparing
 // Edits, and what keeps their results compact.
 part src/edits/vertex_edits, src/edits/edge_edits, src/edits/edge_filter, src/edits/linking
 part src/compactness/splitting, src/compactness/regrouping, src/compactness/compacting
-part src/compactness/rebuilding, src/compactness/hubs
+part src/compactness/rebuilding, src/compactness/hubs, src/compactness/rewriting
 
 // Shortening an expression, which only happens when the user asks for it.
 part src/simplifier/simplifying

@@ -25,9 +25,7 @@ fn Graph.rebuilt_around_hubs(self, vertices: Set<V>, limit: Int) -> Graph<V>? {
 
   outgoing = try @rebuilt_outgoing(hubs, limit)
   incoming = try @rebuilt_incoming(hubs, limit)
-  rest = @filter_vertices(vertex => not hubs.has(vertex))
-  graph = rest.overlay(outgoing).overlay(incoming).absorb_vertices()
-  if graph.size() <= limit { graph } else { none }
+  @with_rewritten(hubs, [outgoing, incoming], limit)
 }
 
 // The tokens of a subexpression, and whether it's only a sum of vertices.

@@ -37,9 +37,7 @@ fn Graph.regrouped(
     }
   }
 
-  rest = @filter_vertices(vertex => not taken_out.has(vertex))
-  filtered = rest.overlay(kept).absorb_vertices()
-  if filtered.size() <= limit { filtered } else { none }
+  @with_rewritten(taken_out, [kept], limit)
 }
 
 // The covering vertices, and the edges that they keep.
