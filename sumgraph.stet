@@ -14,7 +14,7 @@ part src/expression/absorbing
 // Questions about vertices and edges. Those about all the edges sweep a network, in src/network/.
 part src/queries/neighbors, src/queries/all_edges, src/queries/comparing
 
-// Edits, and what keeps their results compact.
+// Edits, and what keeps their results compact. src/compactness/README.md says which runs when.
 part src/edits/vertex_edits, src/edits/edge_edits, src/edits/edge_filter, src/edits/linking
 part src/compactness/splitting, src/compactness/regrouping, src/compactness/compacting
 part src/compactness/rebuilding, src/compactness/hubs, src/compactness/rewriting

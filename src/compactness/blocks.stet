@@ -5,7 +5,8 @@ import random
 import ./runs { Overlap, Run, count_numbers, count_shared, covers, overlap }
 
 // A source goes by its place in a sweep's order. Neighbors there have nearly the same targets, so a
-// block's sources come in long runs, and take far less memory than its edges would.
+// block's sources come in long runs, and take far less memory than its edges would. Regrouping's
+// `Groups` wouldn't do here, since filling them visits every edge, and only equal lists are joined.
 pub data Block { sources: List<Run>, targets: List<Int> }
 
 pub spec fn Block.is_edge(self, place: Int, target: Int) -> Bool {

@@ -183,7 +183,9 @@ fn cover_source<V: Key + Copy + Owned>(
   }
 }
 
-// For each list of targets, the sources that have just those.
+// For each list of targets, the sources that have just those. This is a sum of bicliques, as a list
+// of `Block`s is. But a filter asks about one edge at a time, and only joins sources whose targets
+// are exactly the same, which a Map finds as it goes.
 type Groups<V> = Map<List<Int>, List<V>>
 
 // The covering vertices, and the edges that they keep. Sources that are left with the same targets
