@@ -23,7 +23,8 @@ part src/compactness/rebuilding, src/compactness/hubs, src/compactness/rewriting
 part src/simplifier/simplifying
 
 // Routes, stages and schedules.
-part src/planning/routes, src/planning/planning, src/planning/booking
+part src/planning/routes, src/planning/cycles, src/planning/longest_chains
+part src/planning/stages, src/planning/schedules, src/planning/bookings
 
 // Lemmas, which are never compiled.
 part proofs/substitution, proofs/routing, proofs/timing
