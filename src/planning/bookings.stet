@@ -102,14 +102,77 @@ pub fn Graph.schedule_with_bookings(
   }
 
   vertices = @vertices()
+  durations = checked_durations(vertices, duration_of)
+  incoming = @checked_incoming(vertices, durations, bookings, duration_of)
+
+  // The critical chain runs on to the plan's end, so these chains mustn't stop at a booking.
+  to_end = @longest_chains(vertices, durations, Map(), :outgoing)
+  (critical_chain, length) =
+    @find_critical(vertices, durations, incoming, to_end, bookings, duration_of)
+
+  // A task also has to start in time for the booked tasks after it.
+  to_booking_or_end = if bookings.is_empty() {
+    to_end
+  } else {
+    @longest_chains(vertices, durations, waits_after(incoming, length), :outgoing)
+  }
+
+  starts = start_times(vertices, durations, incoming, to_booking_or_end, length)
+  proof starts_are_right(
+    self, incoming, to_booking_or_end, vertices, durations, length, starts, duration_of, bookings,
+  )
+  Schedule { length, starts, critical_chain }
+}
+
+// Each task's duration, by its position in `vertices`.
+fn checked_durations<V: Key + Copy + Owned>(
+  vertices: Set<V>,
+  duration_of: pure fn(V) -> Int,
+) -> List<Int> fails NegativeDuration<V> {
+  claim if succeeds {
+    lists_durations(result, vertices, duration_of) and are_durations(result, vertices.size)
+  }
+
+  claim if fails NegativeDuration { task } { vertices.has(task) and duration_of(task) < 0 }
+
   durations = vertices.map(duration_of)
   if durations.find_where(duration => duration < 0) is some(number) {
     fail NegativeDuration { task: copy vertices.key_at(number) }
   }
 
+  durations
+}
+
+// The chains that come in to each task, whose lengths are the earliest that the tasks can finish.
+// Only the claims use `duration_of`.
+fn Graph.checked_incoming(
+  self,
+  vertices: Set<V>,
+  durations: [Int],
+  bookings: Map<V, Int>,
+  duration_of: pure fn(V) -> Int,
+) -> Chains fails BadBooking<V> | Cycle<V> {
+  spec is_listed = @is_numbered_by(vertices) and lists_durations(durations, vertices, duration_of)
+
+  claim if fails Cycle { vertices: cycle } { @is_shortest_cycle(cycle) }
+  claim if is_listed and fails BadBooking { task, reason } {
+    bookings.get(task) is some(time) and match reason {
+      :unknown_task => not @is_vertex(task)
+      :negative_time => time < 0
+      :too_early => @is_held_past(task, time, duration_of, bookings)
+    }
+  }
+
+  claim if succeeds {
+    @has_longest_chains(result, vertices, durations, :incoming)
+      and lists_bookings(result.waits, vertices, bookings)
+      and every x, time in result.waits { result.lengths[x] - durations[x] <= time }
+  }
+
   incoming = @longest_chains(vertices, durations, waits_before(bookings, vertices), :incoming)
-  if first_delayed(incoming, durations) is some(number) {
-    proof chain_holds_up(
+  number = first_delayed(incoming, durations) else return incoming
+  proof if is_listed {
+    chain_holds_up(
       self,
       incoming,
       vertices,
@@ -119,37 +182,9 @@ pub fn Graph.schedule_with_bookings(
       number,
       incoming.wait_at(number),
     )
-    fail BadBooking { task: copy vertices.key_at(number), reason: :too_early }
   }
 
-  // The critical chain runs on to the plan's end, so these chains mustn't stop at a booking.
-  var outgoing = @longest_chains(vertices, durations, Map(), :outgoing)
-  (first, end) = last_to_end(incoming, outgoing)
-  longest = outgoing.chain_from(first)
-  critical_chain = longest.map(number => copy vertices.key_at(number))
-  proof chain_is_critical(
-    self,
-    outgoing,
-    vertices,
-    durations,
-    longest,
-    Sequence<V> { vertices: critical_chain },
-    duration_of,
-  )
-
-  length = Int.of(end) else fail TooLong {}
-  proof all_chains_fit(self, incoming, outgoing, vertices, durations, :incoming, length)
-
-  // A task also has to start in time for the booked tasks after it.
-  if not bookings.is_empty() {
-    outgoing = @longest_chains(vertices, durations, waits_after(incoming, length), :outgoing)
-  }
-
-  starts = start_times(vertices, durations, incoming, outgoing, length)
-  proof starts_are_right(
-    self, incoming, outgoing, vertices, durations, length, starts, duration_of, bookings,
-  )
-  Schedule { length, starts, critical_chain }
+  fail BadBooking { task: copy vertices.key_at(number), reason: :too_early }
 }
 
 // Each booked task's time, by its position in `vertices`.
@@ -184,6 +219,59 @@ fn first_delayed(incoming: Chains, durations: [Int]) -> Int? {
   }
 
   none
+}
+
+// The critical chain, and the plan's length. Only the claims use `bookings` and `duration_of`.
+fn Graph.find_critical(
+  self,
+  vertices: Set<V>,
+  durations: [Int],
+  incoming: Chains,
+  to_end: Chains,
+  bookings: Map<V, Int>,
+  duration_of: pure fn(V) -> Int,
+) -> (List<V>, Int) fails TooLong {
+  spec is_ready = @is_numbered_by(vertices)
+    and lists_durations(durations, vertices, duration_of)
+    and @has_longest_chains(incoming, vertices, durations, :incoming)
+    and lists_bookings(incoming.waits, vertices, bookings)
+    and @has_longest_chains(to_end, vertices, durations, :outgoing)
+    and to_end.waits.is_empty()
+
+  claim if is_ready and fails {
+    any chain: Sequence<V> {
+      @is_chain(chain.vertices) and end_of(chain.vertices, duration_of, bookings) > Int.max_value()
+    }
+  }
+
+  claim if is_ready and succeeds {
+    @is_chain(result.0)
+      and end_of(result.0, duration_of, bookings) == result.1
+      and result.0.is_empty() == vertices.is_empty()
+      and every finish in incoming.lengths { finish <= result.1 }
+  }
+
+  (first, end) = last_to_end(incoming, to_end)
+  numbers = to_end.chain_from(first)
+  chain = numbers.map(number => copy vertices.key_at(number))
+  proof if is_ready {
+    chain_is_critical(
+      self,
+      to_end,
+      vertices,
+      durations,
+      numbers,
+      Sequence<V> { vertices: chain },
+      duration_of,
+    )
+  }
+
+  length = Int.of(end) else fail TooLong {}
+  proof if is_ready {
+    all_chains_fit(self, incoming, to_end, vertices, durations, :incoming, length)
+  }
+
+  (chain, length)
 }
 
 // Of the chains that begin at 0 or with a booked task, the first task of the one that ends last,
