@@ -1,12 +1,13 @@
 // Filters graphs of a million edges or more by simple patterns, and checks that they stay compact.
 import sumgraph { Graph }
 import tasks
-import ./support/checking { check, check_within, numbers }
+import ./support/building { edited_within, numbers, thousand_before_thousand }
+import ./support/checking { check, one_minute }
 
 // A list of the largest graph's edges wouldn't fit in this memory, even for a moment.
 fn check_teams(graph: Graph<Int>, teams: Int, edge_count: Int, limit: Int) {
   limits = tasks.Limits { cpu: :total(60s), memory: 200 << 20 }
-  check_within(limits, "{teams} teams in {graph.size()} entries", () => {
+  check(limits, "{teams} teams in {graph.size()} entries", () => {
     apart = graph.filter_edges((from, to) => from % teams != to % teams)
     apart.edge_count() == edge_count and apart.size() <= limit
   })
@@ -20,28 +21,25 @@ fn dropping_edges_within_teams() {
   check_teams(Graph.clique(numbers(0, 4000)), teams: 10, edge_count: 7_200_000, limit: 450_000)
 }
 
-// Filters a thousand-by-thousand biclique 500 times, or returns none as soon as it's too large.
-fn filtered_in_turn(keep: pure fn(Int, Int, Int) -> Bool) -> Graph<Int>? {
-  var graph = Graph.biclique(numbers(0, 1000), numbers(1000, 1000))
-  for i in 0..500 {
-    graph = graph.filter_edges((from, to) => keep(i, from, to))
-    if graph.size() > 50_000 { return none }
-  }
-
-  graph
-}
-
 fn runs_of_filters() {
-  check("a filter for each source", () => {
-    fewer = filtered_in_turn((i, from, to) => from != i or to % 2 == 0) else return false
+  dense = thousand_before_thousand()
+  check(one_minute, "a filter for each source", () => {
+    fewer = edited_within(50_000, dense, 500, (graph, i) => {
+      graph.filter_edges((from, to) => from != i or to % 2 == 0)
+    }) else return false
+
     fewer.edge_count() == 750_000
       and fewer.has_edge(499, 1000)
       and fewer.has_edge(500, 1001)
       and not fewer.has_edge(499, 1001)
   })
 
-  check("a filter for each target", () => {
-    filtered_in_turn((i, from, to) => to != 1000 + i or from % 2 == 0)?.edge_count() == 750_000
+  check(one_minute, "a filter for each target", () => {
+    fewer = edited_within(50_000, dense, 500, (graph, i) => {
+      graph.filter_edges((from, to) => to != 1000 + i or from % 2 == 0)
+    })
+
+    fewer?.edge_count() == 750_000
   })
 }
 

@@ -1,20 +1,17 @@
 // Builds a plan of two million edges a phase at a time, and makes exceptions after each phase.
-import sumgraph { Graph }
-import ./support/checking { check, numbers }
+import ./support/building { grown_within }
+import ./support/checking { check, one_minute }
 
 fn main() {
-  check("removing between phases", () => {
-    var graph = Graph<Int>.empty()
-    for i in 0..100 {
-      graph = graph.connect(Graph.of_vertices(numbers(20 * i, 20)))
-      if graph.size() > 250_000 { return false }
-      if i == 0 { continue }
-      for j in 0..10 {
-        graph = graph.remove_edge(20 * (i - 1) + j, 20 * i + j)
-        if graph.size() > 250_000 { return false }
-      }
-    }
+  check(one_minute, "removing edges between phases", () => {
+    plan = grown_within(
+      250_000,
+      phases: 100,
+      change: (graph, from, to) => graph.remove_edge(from, to),
+      width: 20,
+      edits_per_phase: 10,
+    )
 
-    graph.vertices().size == 2000 and graph.edge_count() == 1_979_010
+    plan?.vertices().size == 2000 and plan?.edge_count() == 1_979_010
   })
 }

@@ -2,19 +2,11 @@
 // recurse over.
 import sumgraph { Graph, Start }
 import tasks
+import ./support/building { numbers }
+import ./support/checking { check }
 
-fn numbers(from: Int, count: Size) -> List<Int> { List.filled_by(count, i => from + i) }
-
-// Each check has limits of its own, so one that expands a graph is stopped and named. They're at
-// least ten times what a check needs.
-fn check(what: Str, holds: concurrent fn() -> Bool) {
-  limits = tasks.Limits { cpu: :total(10s), memory: 4 << 30 }
-  is_right = tasks.isolated(limits: limits, holds) catch tasks.StopReport(report) {
-    panic("stopped: {what}: {report}")
-  }
-
-  if not is_right { panic("wrong: {what}") }
-}
+// These are at least ten times what a check needs.
+const limits = tasks.Limits { cpu: :total(10s), memory: 4 << 30 }
 
 // Empty if the graph is refused.
 fn stages_of(graph: Graph<Int>) -> List<List<Int>> {
@@ -40,17 +32,17 @@ fn fifty_layers() {
     graph = graph.overlay(Graph.biclique(layers[at - 1], layers[at]))
   }
 
-  check("stages of layers", () => stages_of(graph) == layers)
-  check("descendants in layers", () => graph.descendants(0).size == 490_000)
-  check("ancestors in layers", () => graph.ancestors(499_999).size == 490_000)
-  check("route through layers", () => {
+  check(limits, "stages of layers", () => stages_of(graph) == layers)
+  check(limits, "descendants in layers", () => graph.descendants(0).size == 490_000)
+  check(limits, "ancestors in layers", () => graph.ancestors(499_999).size == 490_000)
+  check(limits, "route through layers", () => {
     route = graph.shortest_route(0, 499_999) else return false
     route.map(vertex => vertex / 10_000) == numbers(0, 50)
       and route[0] == 0
       and route[49] == 499_999
   })
 
-  check("schedule of layers", () => {
+  check(limits, "schedule of layers", () => {
     schedule = graph.schedule(vertex => vertex % 7) catch _ { return false }
     schedule.length == 300
       and schedule.starts.size == 500_000
@@ -60,7 +52,7 @@ fn fifty_layers() {
       and schedule.critical_chain.all(vertex => vertex % 7 == 6)
   })
 
-  check("a booking in layers", () => {
+  check(limits, "a booking in layers", () => {
     schedule = graph.schedule_with_bookings(vertex => vertex % 7, Map.of_pairs([
       (0, 1000),
     ])) catch _ {
@@ -75,7 +67,7 @@ fn fifty_layers() {
       and schedule.starts[499_999] == Start { earliest: 1288, latest: 1291 }
   })
 
-  check("every task booked in layers", () => {
+  check(limits, "every task booked in layers", () => {
     bookings = Map.of(numbers(0, 500_000), vertex => (vertex, vertex / 10_000 * 10))
     schedule = graph.schedule_with_bookings(vertex => vertex % 7, bookings) catch _ { return false }
     schedule.length == 496
@@ -86,18 +78,22 @@ fn fifty_layers() {
   })
 
   looped = graph.overlay(Graph<Int>.edge(499_999, 0))
-  check("cycle through layers", () => cycle_in(looped).size == 50)
+  check(limits, "cycle through layers", () => cycle_in(looped).size == 50)
 }
 
 fn a_clique() {
   n = 200_000
   clique = Graph.clique(numbers(0, n))
-  check("stages of a clique", () => stages_of(clique) == List.filled_by(n, i => numbers(i, 1)))
-  check("route through a clique", () => clique.shortest_route(0, n - 1) == [0, n - 1])
-  check("schedule of a clique", () => measure(clique) == (2 * n, n))
+  check(
+    limits,
+    "stages of a clique",
+    () => stages_of(clique) == List.filled_by(n, i => numbers(i, 1)),
+  )
+  check(limits, "route through a clique", () => clique.shortest_route(0, n - 1) == [0, n - 1])
+  check(limits, "schedule of a clique", () => measure(clique) == (2 * n, n))
 
   turned = clique.reverse_edge(0, n - 1)
-  check("cycle in a clique", () => {
+  check(limits, "cycle in a clique", () => {
     cycle = cycle_in(turned)
     cycle.size == 3 and cycle.has(0) and cycle.has(n - 1)
   })
@@ -106,11 +102,11 @@ fn a_clique() {
 fn a_long_path() {
   n = 200_000
   path = Graph.path(numbers(0, n))
-  check("route along a path", () => path.shortest_route(0, n - 1) == numbers(0, n))
-  check("schedule of a path", () => measure(path) == (2 * n, n))
+  check(limits, "route along a path", () => path.shortest_route(0, n - 1) == numbers(0, n))
+  check(limits, "schedule of a path", () => measure(path) == (2 * n, n))
 
   ring = path.overlay(Graph<Int>.edge(n - 1, 0))
-  check("a long cycle", () => cycle_in(ring).sorted() == numbers(0, n))
+  check(limits, "a long cycle", () => cycle_in(ring).sorted() == numbers(0, n))
 }
 
 // Sums and products alternate, so no regrouping could make this shallow.
@@ -121,11 +117,11 @@ fn deep_nesting() {
     graph = graph.overlay(Graph.vertex(2 * i)).connect(Graph.vertex(2 * i + 1))
   }
 
-  check("deep descendants", () => graph.descendants(0).size == n)
-  check("deep ancestors", () => graph.ancestors(2 * n - 1).size == 2 * n - 1)
-  check("deep stages", () => stages_of(graph).size == n + 1)
-  check("deep schedule", () => measure(graph) == (2 * (n + 1), n + 1))
-  check("deep booking", () => {
+  check(limits, "deep descendants", () => graph.descendants(0).size == n)
+  check(limits, "deep ancestors", () => graph.ancestors(2 * n - 1).size == 2 * n - 1)
+  check(limits, "deep stages", () => stages_of(graph).size == n + 1)
+  check(limits, "deep schedule", () => measure(graph) == (2 * (n + 1), n + 1))
+  check(limits, "deep booking", () => {
     schedule = graph.schedule_with_bookings(_ => 2, Map.of_pairs([(1, 10)])) catch _ {
       return false
     }
@@ -138,8 +134,8 @@ fn deep_nesting() {
 fn a_path_before_a_stage() {
   n = 100_000
   graph = Graph.path(numbers(0, n)).connect(Graph.of_vertices(numbers(n, n)))
-  check("descendants of a path", () => graph.descendants(0).size == 2 * n - 1)
-  check("stages after a path", () => stages_of(graph).last() == numbers(n, n))
+  check(limits, "descendants of a path", () => graph.descendants(0).size == 2 * n - 1)
+  check(limits, "stages after a path", () => stages_of(graph).last() == numbers(n, n))
 }
 
 fn main() {

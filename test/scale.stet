@@ -1,47 +1,43 @@
 // Runs each call on graphs that are far too dense to list, or far too deep to recurse over.
 import sumgraph { Graph }
 import tasks
+import ./support/building { numbers, thousand_before_thousand }
+import ./support/checking { check }
 
-fn numbers(from: Int, count: Size) -> List<Int> { List.filled_by(count, i => from + i) }
-
-// Each check has limits of its own, so one that expands a graph is stopped and named. They're at
-// least ten times what a check needs, and far less than ten billion edges would.
-fn check(what: Str, holds: concurrent fn() -> Bool) {
-  limits = tasks.Limits { cpu: :total(30s), memory: 4 << 30 }
-  is_right = tasks.isolated(limits: limits, holds) catch tasks.StopReport(report) {
-    panic("stopped: {what}: {report}")
-  }
-
-  if not is_right { panic("wrong: {what}") }
-}
+// These are at least ten times what a check needs, and far less than ten billion edges would.
+const limits = tasks.Limits { cpu: :total(30s), memory: 4 << 30 }
 
 fn ten_billion_edges() {
   n = 100_000
   graph = Graph.biclique(numbers(0, n), numbers(n, n))
   for v in 0..n by 200 {
-    check("has_edge", () => graph.has_edge(v, n + v) and not graph.has_edge(n + v, v))
+    check(limits, "has_edge", () => graph.has_edge(v, n + v) and not graph.has_edge(n + v, v))
   }
 
-  check("edge_count", () => graph.edge_count() == n * n)
-  check("neighbors", () => graph.successors(0).size == n and graph.predecessors(n).size == n)
+  check(limits, "edge_count", () => graph.edge_count() == n * n)
+  check(
+    limits,
+    "neighbors",
+    () => graph.successors(0).size == n and graph.predecessors(n).size == n,
+  )
 
-  check("equal when split", () => split(graph, n) == graph)
-  check("simplified", () => split(graph, n).simplified().size() == 2 * n)
+  check(limits, "equal when split", () => split(graph, n) == graph)
+  check(limits, "simplified", () => split(graph, n).simplified().size() == 2 * n)
 
   // An edit splits the sources, and writes out the edges that two thirds of them have to one
   // target.
   removed_size = 3 * n + 2 * n / 3
-  check("remove_edge", () => {
+  check(limits, "remove_edge", () => {
     fewer = graph.remove_edge(n / 2, n + 7)
     fewer.size() == removed_size and fewer.edge_count() == n * n - 1
   })
 
-  check("one edge apart", () => {
+  check(limits, "one edge apart", () => {
     fewer = graph.remove_edge(n / 2, n + 7)
     fewer != graph and fewer.is_subgraph_of(graph)
   })
 
-  check("reverse_edge", () => {
+  check(limits, "reverse_edge", () => {
     turned = graph.reverse_edge(5, n + 7)
     turned.size() == removed_size + 2
       and turned.edge_count() == n * n
@@ -49,25 +45,25 @@ fn ten_billion_edges() {
       and not turned.has_edge(5, n + 7)
   })
 
-  check("replace_edge", () => {
+  check(limits, "replace_edge", () => {
     longer = graph.replace_edge(5, n + 7, Graph.biclique(numbers(2 * n, n), numbers(3 * n, n)))
     longer.size() == removed_size + 4 * n + 2 and longer.edge_count() == 2 * n * n - 1 + 4 * n
   })
 
-  check("contract_edge", () => {
+  check(limits, "contract_edge", () => {
     merged = graph.contract_edge(5, n + 7)
     merged.size() == removed_size
       and merged.edge_count() == n * n - 1
       and merged.predecessors(5).size == n - 1
   })
 
-  check("replace_vertex", () => {
+  check(limits, "replace_vertex", () => {
     wider = graph.replace_vertex(5, Graph.of_vertices(numbers(2 * n, n)))
     wider.size() == 3 * n - 1 and wider.edge_count() == (2 * n - 1) * n
   })
 
-  check("merge_vertices", () => graph.merge_vertices(v => v < n, into: 0).edge_count() == n)
-  check("reversed", () => graph.reversed() == Graph.biclique(numbers(n, n), numbers(0, n)))
+  check(limits, "merge_vertices", () => graph.merge_vertices(v => v < n, into: 0).edge_count() == n)
+  check(limits, "reversed", () => graph.reversed() == Graph.biclique(numbers(n, n), numbers(0, n)))
 }
 
 // The same biclique, as one product for its even sources and one for its odd ones.
@@ -81,9 +77,13 @@ fn cliques_grouped_both_ways() {
   n = 200_000
   var from_the_right = Graph<Int>.empty()
   for v in reverse 0..n { from_the_right = Graph.vertex(v).connect(from_the_right) }
-  check("equal cliques", () => from_the_right == Graph.clique(numbers(0, n)))
-  check("a clique's edges", () => from_the_right.edge_count() == n * (n - 1) / 2)
-  check("a path in a clique", () => Graph.path(numbers(0, n)).is_subgraph_of(from_the_right))
+  check(limits, "equal cliques", () => from_the_right == Graph.clique(numbers(0, n)))
+  check(limits, "a clique's edges", () => from_the_right.edge_count() == n * (n - 1) / 2)
+  check(
+    limits,
+    "a path in a clique",
+    () => Graph.path(numbers(0, n)).is_subgraph_of(from_the_right),
+  )
 }
 
 // Sums and products alternate, so no regrouping could make this shallow.
@@ -94,27 +94,31 @@ fn deep_nesting() {
     graph = graph.overlay(Graph.vertex(2 * i)).connect(Graph.vertex(2 * i + 1))
   }
 
-  check("deep has_edge", () => graph.has_edge(0, 2 * n - 1) and not graph.has_edge(0, 2))
-  check("deep edge_count", () => graph.edge_count() == n * n)
-  check("deep reversed", () => graph.reversed().predecessors(0).size == n)
-  check("deep map", () => graph.map(v => v / 2).has_edge(0, n - 1))
-  check("deep contract_edge", () => graph.contract_edge(0, 1).vertices().size == 2 * n - 1)
-  check("deep text", () => "{graph}".ends_with(") * {2 * n - 1}"))
-  check("deep simplified", () => graph.overlay(graph.remove_vertex(0)).simplified().size() == 2 * n)
+  check(limits, "deep has_edge", () => graph.has_edge(0, 2 * n - 1) and not graph.has_edge(0, 2))
+  check(limits, "deep edge_count", () => graph.edge_count() == n * n)
+  check(limits, "deep reversed", () => graph.reversed().predecessors(0).size == n)
+  check(limits, "deep map", () => graph.map(v => v / 2).has_edge(0, n - 1))
+  check(limits, "deep contract_edge", () => graph.contract_edge(0, 1).vertices().size == 2 * n - 1)
+  check(limits, "deep text", () => "{graph}".ends_with(") * {2 * n - 1}"))
+  check(
+    limits,
+    "deep simplified",
+    () => graph.overlay(graph.remove_vertex(0)).simplified().size() == 2 * n,
+  )
 
   // An edit splits off the innermost third, and writes out one vertex's edges.
   removed_size = 3 * n + 2 * n / 3
-  check("deep reverse_edge", () => {
+  check(limits, "deep reverse_edge", () => {
     turned = graph.reverse_edge(0, 1)
     turned.size() == removed_size + 2 and turned.reverse_edge(1, 0) == graph
   })
 
-  check("deep replace_edge", () => {
+  check(limits, "deep replace_edge", () => {
     longer = graph.replace_edge(0, 1, Graph.vertex(-1))
     longer.size() == removed_size + 4 and longer.edge_count() == n * n + 1
   })
 
-  check("deep replace_vertex", () => {
+  check(limits, "deep replace_vertex", () => {
     graph.replace_vertex(0, Graph.edge(-1, -2)).edge_count() == n * n + n + 1
   })
 }
@@ -127,8 +131,8 @@ fn a_pair_at_every_level() {
     graph = Graph.vertex(3 * i).connect(graph.overlay(Graph.edge(3 * i + 1, 3 * i + 2)))
   }
 
-  check("edge_count with pairs", () => graph.edge_count() == 3 * n * (n + 1) / 2)
-  check("equal with pairs", () => graph == graph.overlay(Graph.vertex(0)))
+  check(limits, "edge_count with pairs", () => graph.edge_count() == 3 * n * (n + 1) / 2)
+  check(limits, "equal with pairs", () => graph == graph.overlay(Graph.vertex(0)))
 }
 
 // A chain of tasks precedes one stage, and every other task in it also precedes a second.
@@ -138,8 +142,8 @@ fn two_overlapping_stages() {
     .connect(Graph.of_vertices(numbers(n, n)))
     .overlay(Graph.biclique(List.filled_by(n / 2, i => 2 * i), numbers(2 * n, n)))
 
-  check("edge_count of two stages", () => graph.edge_count() == n - 1 + n * n + n / 2 * n)
-  check("equal stages", () => graph == graph.overlay(Graph.vertex(0)))
+  check(limits, "edge_count of two stages", () => graph.edge_count() == n - 1 + n * n + n / 2 * n)
+  check(limits, "equal stages", () => graph == graph.overlay(Graph.vertex(0)))
 }
 
 // At each level, one task comes before all that's inside it and another comes after.
@@ -156,7 +160,7 @@ fn wrapped(core: Int, depth: Int) -> Graph<Int> {
 fn factoring_at_every_level() {
   n = 30_000
   both = wrapped(-1, n).overlay(wrapped(-2, n))
-  check("two versions simplified", () => both.simplified().size() == 3 * n + 2)
+  check(limits, "two versions simplified", () => both.simplified().size() == 3 * n + 2)
 
   // This is `a * end + b * (c * end + d * (… * end))`.
   var branching = Graph.vertex(-1)
@@ -164,26 +168,28 @@ fn factoring_at_every_level() {
     branching = Graph.edge(2 * i, -1).overlay(Graph.vertex(2 * i + 1).connect(branching))
   }
 
-  check("one end simplified", () => branching.simplified().size() == 2 * n + 1)
+  check(limits, "one end simplified", () => branching.simplified().size() == 2 * n + 1)
 }
 
 // A path is as deep as it's long, and has few enough edges for the calls that visit them all.
 fn a_long_path() {
   n = 200_000
   path = Graph.path(numbers(0, n))
-  check("deep edges", () => path.edges().size == n - 1)
+  check(limits, "deep edges", () => path.edges().size == n - 1)
   check(
+    limits,
     "deep filter_edges",
     () => path.filter_edges((from, _) => from % 2 == 0).edge_count() == n / 2,
   )
 }
 
 fn a_million_edges_listed() {
-  graph = Graph.biclique(numbers(0, 1000), numbers(1000, 1000))
+  graph = thousand_before_thousand()
   listed = Graph.of_edges(graph.edges())
-  check("listed", () => listed.size() == 2_000_000 and listed == graph)
-  check("listed and simplified", () => listed.simplified().size() == 2000)
+  check(limits, "listed", () => listed.size() == 2_000_000 and listed == graph)
+  check(limits, "listed and simplified", () => listed.simplified().size() == 2000)
   check(
+    limits,
     "filter_edges",
     () => graph.filter_edges((from, to) => from % 2 == to % 2).edge_count() == 500_000,
   )

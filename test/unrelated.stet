@@ -1,7 +1,8 @@
 // Simplifies a long path beside dense graphs that share no vertex with it.
 import sumgraph { Graph }
 import tasks
-import ./support/checking { check, check_within, numbers }
+import ./support/building { numbers, thousand_before_thousand }
+import ./support/checking { check }
 
 data Alone { graph: Graph<Int>, simplified_size: Int, took: Duration }
 
@@ -14,7 +15,7 @@ fn simplify_alone(take graph: Graph<Int>) -> Alone {
 // The limit is on CPU time, so a busy machine can only make it looser.
 fn check_together(what: Str, a: Alone, b: Alone, edge_count: Int) {
   both = a.graph.overlay(b.graph)
-  check_within(tasks.Limits { cpu: :total((a.took + b.took) * 3) }, what, () => {
+  check(tasks.Limits { cpu: :total((a.took + b.took) * 3) }, what, () => {
     simpler = both.simplified()
     100 * simpler.size() <= 101 * (a.simplified_size + b.simplified_size)
       and simpler.edge_count() == edge_count
@@ -27,8 +28,6 @@ fn main() {
   clique = Graph.clique(numbers(0, 1000)).filter_edges((a, b) => a * b % 101 != 7)
   check_together("a filtered clique", simplify_alone(clique), path, edge_count: 994_598)
 
-  biclique = Graph.biclique(numbers(0, 1000), numbers(1000, 1000))
-    .filter_edges((a, b) => b != 1000 + (37 * a) % 1000)
-
+  biclique = thousand_before_thousand().filter_edges((a, b) => b != 1000 + (37 * a) % 1000)
   check_together("a filtered biclique", simplify_alone(biclique), path, edge_count: 1_498_999)
 }

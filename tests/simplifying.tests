@@ -1,8 +1,7 @@
 import random
 import sumgraph { Graph }
+import ../test/support/building { numbers }
 import ./model { Recipe, observe, random_graph }
-
-fn numbers(from: Int, count: Size) -> List<Int> { List.filled_by(count, i => from + i) }
 
 test "shared sources and shared targets are factored out" {
   expect "{Graph.of_edges([(1, 2), (1, 3)]).simplified()}" == "1 * (2 + 3)"

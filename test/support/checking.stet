@@ -1,14 +1,12 @@
-// What the scripts about exceptions have in common.
+// Runs a script's checks.
 import tasks
 
-pub fn numbers(from: Int, count: Size) -> List<Int> { List.filled_by(count, i => from + i) }
+// For a long run of edits. A script isn't optimized, so a run that takes a minute here takes a user
+// under 20 seconds.
+pub const one_minute = tasks.Limits { cpu: :total(60s) }
 
-// A script isn't optimized, so a run that takes a minute here takes a user under 20 seconds.
-pub fn check(what: Str, holds: concurrent fn() -> Bool) {
-  check_within(tasks.Limits { cpu: :total(60s) }, what, holds)
-}
-
-pub fn check_within(limits: tasks.Limits, what: Str, holds: concurrent fn() -> Bool) {
+// Each check has the limits to itself, so one that expands a graph is stopped and named.
+pub fn check(limits: tasks.Limits, what: Str, holds: concurrent fn() -> Bool) {
   is_right = tasks.isolated(limits: limits, holds) catch tasks.StopReport(report) {
     panic("stopped: {what}: {report}")
   }
