@@ -1,5 +1,7 @@
+import random
 import sumgraph { BadBooking, Cycle, Graph, NegativeDuration, Schedule, Start, TooLong }
-import ./model { dinner, minutes, roundabout }
+import ./model { Recipe, Vertex, dinner, minutes, random_plan, roundabout }
+import ./schedule_model { check_schedule, earliest_starts }
 
 fn book_dinner(take bookings: List<(Text, Int)>) -> Schedule<Text> {
   dinner().schedule_with_bookings(task => minutes(task), Map.of_pairs(bookings))
@@ -119,4 +121,45 @@ test "a refused booking can be printed" {
     == "7 is booked for a negative time"
   expect "{BadBooking<Int> { task: 7, reason: :too_early }}"
     == "7 is booked to start before its predecessors can finish"
+}
+
+test "any bookings are kept or refused as the model says" (
+  recipe: Recipe,
+  durations: [u8; 6],
+  bookings: List<(Vertex, Int)>,
+) {
+  check_schedule(
+    recipe.graph(),
+    recipe.model(),
+    durations.map(duration => Int(duration)),
+    Map<Int, Int>.of(bookings, booking => booking),
+  )
+}
+
+// Each booking is close to its task's earliest start, so most can be kept, many only just, and some
+// are just too early.
+test "a plan with bookings agrees with the model, however it's written" (seed: u32, is_long: Bool) {
+  var rng = random.new(seed), bookings = Map<Int, Int>()
+  (graph, model) = random_plan(edit rng, 1 + rng.below(30), 0, 12)
+  unit = if is_long { Int.max_value() / 15 } else { 1 }
+  durations = List.filled_by(12, _ => rng.below(4) * unit)
+  for task in model.vertices {
+    if rng.below(3) > 0 { continue }
+    delay = [-1, 0, 0, 0, unit, unit, 2 * unit, 5 * unit][rng.below(8)]
+    if Int.of(earliest_starts(model, durations, bookings)[task] + delay) is some(time) {
+      bookings[task] = time
+    }
+  }
+
+  check_schedule(graph, model, durations, bookings)
+  check_schedule(graph.simplified(), model, durations, bookings)
+  check_schedule(model.listed(), model, durations, bookings)
+}
+
+test "an empty list of bookings changes nothing" (seed: u32) {
+  var rng = random.new(seed)
+  (graph, _) = random_plan(edit rng, 1 + rng.below(30), 0, 12)
+  durations = List.filled_by(12, _ => rng.below(3))
+  expect graph.schedule_with_bookings(task => durations[task], Map())
+    == graph.schedule(task => durations[task])
 }

@@ -2,12 +2,12 @@
 // not the edges.
 import random
 import sumgraph { Graph }
+import ./layers { Layer }
 
 const vertex_count = 600
 
-// A layer puts some lone vertices on one side of the expression so far.
-data Layer { is_product: Bool, is_on_left: Bool }
-type Pattern = List<Layer> where it.size <= 3
+// These follow a product and are repeated with it. Each adds some lone vertices.
+type ExtraLayers = List<Layer> where it.size <= 3
 
 // Wide layers make a biclique, and narrow ones a clique or a deeply nested product.
 table Width | vertices: Int {
@@ -16,7 +16,7 @@ table Width | vertices: Int {
   narrow    | 1
 }
 
-data Shape { pattern: Pattern, width: Width, has_repeats: Bool }
+data Shape { extra_layers: ExtraLayers, width: Width, has_repeats: Bool }
 
 fn Shape.level_count(self) -> Int { vertex_count / @width.vertices }
 
@@ -29,11 +29,9 @@ fn Shape.with_level(self, take graph: Graph<Int>, level: Int) -> Graph<Int> {
   part = Graph.of_vertices(@vertices_at(level))
   if level == 0 { return part }
 
-  var layers = copy @pattern
+  var layers = copy @extra_layers
   layers.insert(0, Layer { is_product: true, is_on_left: false })
-  layer = layers[(level - 1) % layers.size]
-  (left, right) = if layer.is_on_left { (part, graph) } else { (graph, part) }
-  if layer.is_product { left.connect(right) } else { left.overlay(right) }
+  layers[(level - 1) % layers.size].add(part, graph)
 }
 
 fn Shape.graph(self) -> Graph<Int> {
@@ -136,8 +134,8 @@ test "exceptions made while a graph is built keep it as compact as those made af
   check_while_building(shape, change, seed)
 }
 
-test "that's so even if the size passes a milestone between two edits" {
-  check_while_building(Shape { pattern: [], width: :narrow, has_repeats: false }, :replace, 16)
+test "a graph that's being built stays compact if its size passes a milestone between two edits" {
+  check_while_building(Shape { extra_layers: [], width: :narrow, has_repeats: false }, :replace, 16)
 }
 
 table Batch    | edges: Int {

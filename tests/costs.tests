@@ -2,12 +2,13 @@
 import random
 import sumgraph { Graph }
 import tasks
+import ./layers { Layer }
 
-// A layer puts a vertex or an edge on one side of the expression so far.
-data Layer { is_product: Bool, is_on_left: Bool, is_edge: Bool }
-type Pattern = List<Layer> where 1 <= it.size <= 6
+// A level is a layer that adds a vertex or an edge.
+data Level { layer: Layer, is_edge: Bool }
+type Pattern = List<Level> where 1 <= it.size <= 6
 
-fn Layer.part(self, first: Int) -> Graph<Int> {
+fn Level.part(self, first: Int) -> Graph<Int> {
   if @is_edge { Graph<Int>.edge(first, first + 1) } else { Graph<Int>.vertex(first) }
 }
 
@@ -16,13 +17,12 @@ data Nest { graph: Graph<Int>, edge_count: Int }
 // Repeats the pattern around the core, and mentions each of the vertices from 0 up just once.
 fn nest(pattern: Pattern, depth: Int, core: Int) -> Nest {
   var graph = Graph<Int>.vertex(core), edge_count = 0
-  for level in 0..depth {
-    layer = pattern[level % pattern.size]
-    part = layer.part(graph.size() - 1)
-    if layer.is_edge { edge_count += 1 }
-    if layer.is_product { edge_count += part.size() * graph.size() }
-    (left, right) = if layer.is_on_left { (part, graph) } else { (graph, part) }
-    graph = if layer.is_product { left.connect(right) } else { left.overlay(right) }
+  for at in 0..depth {
+    level = pattern[at % pattern.size]
+    part = level.part(graph.size() - 1)
+    if level.is_edge { edge_count += 1 }
+    if level.layer.is_product { edge_count += part.size() * graph.size() }
+    graph = level.layer.add(part, graph)
   }
 
   Nest { graph, edge_count }
@@ -67,14 +67,18 @@ test "a deep expression whose branches all end alike is quickly factored" (patte
   set_time_limit(120s)
   end = Graph<Int>.vertex(-2)
   var graph = Graph<Int>.edge(-1, -2), factored_size = 2
-  for level in 0..5000 {
-    layer = pattern[level % pattern.size]
-    part = layer.part(2 * level)
+  for at in 0..5000 {
+    level = pattern[at % pattern.size]
+    part = level.part(2 * at)
     factored_size += part.size()
-    graph = if layer.is_product { part.connect(graph) } else { graph.overlay(part.connect(end)) }
+    graph = if level.layer.is_product {
+      part.connect(graph)
+    } else {
+      graph.overlay(part.connect(end))
+    }
   }
 
-  if pattern[0].is_on_left { graph = graph.reversed() }
+  if pattern[0].layer.is_on_left { graph = graph.reversed() }
   expect is_quickly_true(() => graph.simplified().size() == factored_size)
 }
 

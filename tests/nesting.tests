@@ -28,13 +28,13 @@ test "a task that's wrapped 23 times stays small" {
   expect wrapped(Graph.vertex(0), :for_edge, offset: 0, limit: 2000) == plan
 }
 
-test "so does a biclique" {
+test "a biclique that's wrapped 23 times stays small" {
   biclique = Graph.biclique(List.filled_by(1000, i => i), List.filled_by(1000, i => 1000 + i))
   plan = wrapped(biclique, each(Way.all), offset: 10_000, limit: 150_000)
   expect plan.vertices().size == 2046 and plan.edge_count() == 1_093_012
 }
 
-test "so does a task with two setup tasks at each level" {
+test "a task that's wrapped with two setup tasks at each level stays small" {
   var plan = Graph<Int>.vertex(0)
   for i in 1..=10 {
     outer = Graph<Int>.of_edges([(3 * i - 2, -1), (3 * i - 1, -1), (-1, 3 * i)])

@@ -23,7 +23,7 @@ test "a biclique that's listed in any order becomes one product" {
   expect Graph.of_edges(edges).simplified().size() == 50
 }
 
-test "so does a clique" {
+test "a clique that's listed in any order becomes one product" {
   var edges = Graph.clique(numbers(0, 30)).edges(), rng = random.new(1)
   rng.shuffle(edit edges)
   expect "{Graph.of_edges(edges).simplified()}" == "{Graph.clique(numbers(0, 30))}"
@@ -73,7 +73,7 @@ test "a small graph is kept, and its expression shrinks or stays as it is" (reci
   check_simplified(recipe.graph(), 6)
 }
 
-test "so is a larger one, written either way" (seed: u32) {
+test "a larger graph is kept and never grows, whether it's nested or listed" (seed: u32) {
   var rng = random.new(seed)
   (graph, model) = random_graph(edit rng, 1 + rng.below(40), 12)
   check_simplified(graph, 12)
