@@ -1,31 +1,49 @@
 # sumgraph
-Directed graphs, written as expressions that overlay and connect smaller ones. A graph takes as much memory as its expression, so "each of these thousand tasks precedes each of those thousand" is 2,000 entries and not a million.
-
-- The sum, `a.overlay(b)`, has the vertices and edges of both. It prints as `a + b`.
-- The product, `a.connect(b)`, also has an edge from each vertex of `a` to each vertex of `b`. It prints as `a * b`.
+This package is for directed graphs that have too many edges to list, such as plans in which whole groups of tasks precede other groups. You write a graph as an expression, and can then query it, edit it and schedule it without listing its edges. "Each of these thousand tasks precedes each of those thousand" takes 2,000 entries and not a million.
 
 Add it to your project with `stet add PATH/TO/THIS/FOLDER me/sumgraph`. It needs no permissions.
 
+## Building a graph and scheduling it
+Two operations make larger graphs from smaller ones:
+- The sum, `a.overlay(b)`, has the vertices and edges of both. It prints as `a + b`.
+- The product, `a.connect(b)`, also has an edge from each vertex of `a` to each vertex of `b`. It prints as `a * b`.
+
+To schedule a graph, read each edge as "this task precedes that one", and say how long each task takes.
+
 ```stet
-import me/sumgraph { Graph }
+import me/sumgraph { BadBooking, Graph }
 
 fn main() {
   prepare = Graph<Text>.of_vertices(["wash", "chop"])
-  dinner = prepare.connect(Graph<Text>.edge("cook", "eat"))
-  Console.print("{dinner}")  // (wash + chop) * cook * eat
+  dinner = prepare.connect(Graph<Text>.edge("cook", "eat")).overlay(Graph<Text>.vertex("nap"))
+  Console.print("{dinner}")  // (wash + chop) * cook * eat + nap
   Console.print("{dinner.has_edge("chop", "eat")}")  // true
-  Console.print("{dinner.remove_vertex("cook")}")  // (wash + chop) * eat
+  Console.print("{dinner.stages()}")  // [["wash", "chop", "nap"], ["cook"], ["eat"]]
 
-  listed = Graph.of_edges(dinner.edges())
-  Console.print("{listed == dinner}")  // true
-  Console.print("{listed.size()} entries, or {listed.simplified().size()}")  // 10 entries, or 4
+  minutes =
+    Map<Text, Int>.of_pairs([("wash", 2), ("chop", 5), ("cook", 30), ("eat", 20), ("nap", 10)])
+
+  plan = dinner.schedule(task => minutes[task])
+  wash = plan.starts["wash"]
+  Console.print("{plan.length}")  // 55
+  Console.print("{plan.critical_chain}")  // ["chop", "cook", "eat"]
+  Console.print("start washing from {wash.earliest} to {wash.latest}")  // start washing from 0 to 3
+
+  // A booking fixes when one task starts.
+  bookings = Map<Text, Int>.of_pairs([("eat", 60)])
+  late = dinner.schedule_with_bookings(task => minutes[task], bookings) catch BadBooking(bad) {
+    Console.print("{bad}")
+    return
+  }
+
+  Console.print("{late.length}")  // 80
 }
 ```
 
 A vertex can be of any type that can key a Map, such as a number, a text, a tuple or a record. demo/main.stet is a longer example, which `stet build demo/main.stet -o tmp/demo && tmp/demo` builds and runs.
 
-## Calls
-Graphs are values, and each edit returns a new one. A graph's `size()` is how many times its expression mentions a vertex.
+## The calls
+Graphs are values, so each edit returns a new one. A graph's `size()` is its number of entries, which is how many times its expression mentions a vertex.
 
 | To | Call |
 |-|-|
@@ -43,170 +61,116 @@ Graphs are values, and each edit returns a new one. A graph's `size()` is how ma
 | Shorten the expression | `simplified` |
 | Read the expression | `size`, `fold`, `"{graph}"` |
 
-`simplified` factors out shared neighbors (`a * x + a * y` becomes `a * (x + y)`), even if only some are shared. It also drops repeats from a sum, and nests products (`a * (b + c) + b * c` becomes `a * b * c`). It accepts a rewrite only if the expression gets smaller. The result can be far from the smallest possible. For example, `a * a * a` stays as it is, and so does a clique whose vertices have been merged.
+**A route** follows one or more edges forward, in any graph, so a vertex only has a route to itself if it's on a cycle. `descendants` gives all that a vertex has a route to, and `ancestors` all that have a route to it. `shortest_route` gives one with the fewest edges, including both ends, or none.
 
-## Routes, stages and schedules
-Read an edge as "this task precedes that one". A route follows one or more edges forward.
+**The first stage** has the vertices with no predecessors, and each other vertex is in the stage just after its latest predecessor's. A stage is in the order of first mention.
 
-```stet
-import me/sumgraph { Cycle, Graph, NegativeDuration, TooLong }
+**A schedule** begins at 0, and runs any number of tasks at once. Durations come from a pure closure, and may be 0. Its `length` is the earliest that all tasks can have finished, waiting included. Each task has an `earliest` start, and a `latest` that neither makes the plan longer nor delays a booked task. The `critical_chain` is tasks that each have an edge to the next. It begins at 0 or with a booked task, and its durations fill the time from then to the plan's end.
 
-fn main() {
-  dinner = Graph<Text>.of_vertices(["wash", "chop"])
-    .connect(Graph<Text>.edge("cook", "eat"))
-    .overlay(Graph<Text>.vertex("nap"))
+**A booking** is both the earliest and the latest start of its task, and only applies to that one call.
 
-  Console.print("{dinner.descendants("wash").keys()}")  // ["cook", "eat"]
-  Console.print("{dinner.shortest_route("wash", "eat") else []}")  // ["wash", "eat"]
-  Console.print("{dinner.stages()}")  // [["wash", "chop", "nap"], ["cook"], ["eat"]]
+These are the ways that a plan can be refused. Where routes, chains, cycles or reasons tie, you get any one.
 
-  minutes =
-    Map<Text, Int>.of_pairs([("wash", 2), ("chop", 5), ("cook", 30), ("eat", 20), ("nap", 10)])
+| Failure | When it happens |
+|-|-|
+| `Cycle` | You asked for stages or a schedule, and the graph has a cycle. It lists the distinct `vertices` of a shortest cycle through the first of them. |
+| `NegativeDuration` | The `task` that it names has a negative duration. |
+| `TooLong` | The length wouldn't fit in an Int. |
+| `BadBooking` | The `task` can't be booked. Its `reason` is `:unknown_task`, `:negative_time`, or `:too_early` if its predecessors can't all have finished by that time. They may finish at that very time. |
 
-  plan = dinner.schedule(task => minutes[task]) catch refusal {
-    match refusal {
-      Cycle(cycle) => Console.print("these wait for each other: {cycle.vertices}")
-      NegativeDuration(negative) => Console.print("check how long {negative.task} takes")
-      TooLong(_) => Console.print("that would never finish")
-    }
+**`simplified`** factors out shared neighbors (`a * x + a * y` becomes `a * (x + y)`), even if only some are shared. It also drops repeats from a sum, and nests products (`a * (b + c) + b * c` becomes `a * b * c`).
 
-    return
-  }
-
-  Console.print("{plan.length}")  // 55
-  Console.print("{plan.critical_chain}")  // ["chop", "cook", "eat"]
-  wash = plan.starts["wash"]
-  Console.print("wash can start from {wash.earliest} to {wash.latest}")  // from 0 to 3
-}
-```
-
-- **`descendants`** gives all that a vertex has a route to, and **`ancestors`** all that have a route to it. A vertex is in its own answer only if it's on a cycle.
-- **`shortest_route`** gives a route with the fewest edges, with both its ends, or none. From a vertex to itself, that's a shortest cycle through it.
-- **`stages`** begins with the vertices that have no predecessors, and puts each other one just after its latest predecessor. A stage is in the order of first mention.
-- **`schedule`** takes a pure closure that gives each task's duration, which may be 0. Time begins at 0, and any number of tasks can run at once. It gives the plan's `length`, each task's `earliest` start and the `latest` that doesn't make the plan longer, and one `critical_chain`, whose tasks each have an edge to the next and add up to the length.
-
-Routes work on any graph. If there's a cycle, `stages` and `schedule` fail with a `Cycle`, which lists the distinct `vertices` of a shortest cycle through the first of them. `schedule` also fails with `NegativeDuration`, which names the `task`, or with `TooLong` if the length wouldn't fit in an Int. Where routes, chains, cycles or reasons tie, you get any one.
-
-### Booking a task for a set time
-`schedule_with_bookings` also takes a Map from tasks to their start times. The bookings belong to that one call, and with none it gives just what `schedule` does.
-
-```stet
-import me/sumgraph { BadBooking, Graph }
-
-fn main() {
-  dinner = Graph<Text>.of_vertices(["wash", "chop"])
-    .connect(Graph<Text>.edge("cook", "eat"))
-    .overlay(Graph<Text>.vertex("nap"))
-
-  minutes =
-    Map<Text, Int>.of_pairs([("wash", 2), ("chop", 5), ("cook", 30), ("eat", 20), ("nap", 10)])
-
-  bookings = Map<Text, Int>.of_pairs([("eat", 60)])
-  plan = dinner.schedule_with_bookings(task => minutes[task], bookings) catch BadBooking(bad) {
-    match bad.reason {
-      :unknown_task => Console.print("{bad.task} isn't part of dinner")
-      :negative_time => Console.print("{bad.task} can't start before 0")
-      :too_early => Console.print("book {bad.task} for later")
-    }
-
-    return
-  }
-
-  Console.print("{plan.length}")  // 80
-  Console.print("{plan.critical_chain}")  // ["eat"]
-  for task in ["cook", "eat"] {
-    start = plan.starts[task]
-    Console.print("{task}: {start.earliest} to {start.latest}")  // cook: 5 to 30, and eat: 60 to 60
-  }
-}
-```
-
-- A booked task's time is both its `earliest` and its `latest` start. The tasks after it wait for it to finish, and those before it have to start in time for it.
-- The `length` is still counted from 0, waiting included. The `critical_chain` begins at 0 or with a booked task, and adds up to the time from then to the plan's end.
-- A booking that can't be accepted fails with `BadBooking`, which has the `task` and the `reason`. It's `:too_early` if the task's predecessors can't all have finished by then, so booking eat at 34 is refused, and at 35 it isn't. That may be because one of them is booked too. The call can also fail in each way that `schedule` can.
-
-## What things cost
-- **Most calls read the whole expression** once or a few times, whatever the number of edges. That includes `has_edge`, so to go through a large graph's edges, use `each_edge`.
-- **Building a graph a piece at a time is cheap,** as in `graph = graph.overlay(piece)`, and there's no limit on nesting.
-- **`==`, `is_subgraph_of` and `edge_count` don't list edges,** and their memory follows the size. They handle ten billion edges in under a second, however the expression is nested. They're slower if the same vertices are in several large products in unrelated orders: two cliques of the same 200,000 vertices, one of them shuffled, take 3 to 8 seconds. With many such products, the time can approach the size times the number of vertices. On a million tasks in row and column cliques, counting takes about 20 seconds, and comparing up to a minute.
-- **Routes, stages and schedules don't list edges.** Their memory follows the size, and so does their time, or at worst the size times its logarithm. On a million entries that stand for 4.9 billion edges, a call takes 0.1 to 0.3 seconds, and about 200 MB. Twenty million such entries take up to 8 seconds and under 4 GB, and five million random edges take up to 10 seconds. Each call reads the whole expression, even for a short route, so ask `descendants` once and not `shortest_route` for each vertex. `schedule` asks for each task's duration once. With bookings it takes about half as long again and a sixth more memory, plus a little for each booking.
-- **`each_edge`, `edges` and `filter_edges` visit every edge.** `filter_edges` may ask about one several times, and for each product that makes it. It takes up to about half a second for a dense graph of a million edges, and a few seconds for a million entries. A filter with no pattern is slowest, and can take up to a second if it keeps most of the edges.
-- **An edit to one edge reads the whole expression,** and usually only rewrites it around that edge. A thousand edits to a thousand-by-thousand biclique take a few seconds at most. Several thousand edits to a dense graph can take up to a minute: 5,000 to that biclique take about 15 seconds, and one after each of 3,000 calls of `connect` takes about a minute.
-- **`substitute` copies a vertex's graph for each mention of it,** so simplify a list of edges first. To nest plans, use `replace_vertex` or `replace_edge`, which add little more than one copy.
-- **`simplified` is the slowest.** It takes about a second to turn a million listed edges into one product, and 15 to 40 seconds for half a million to a million random edges. Many products over the same vertices can take minutes. 600 cliques of nearly the same 1,000 vertices take one or two. 40,000 small products over 80 vertices take half a minute, and the time grows with the square of their number.
-- **Simplifying an overlay of graphs that share no vertex** takes about as long as simplifying each, added up. A filtered clique of 1,000 beside a path of 500,000 takes about 5 seconds. That stops if anything links them: with one vertex in common, those two take about 20.
-
-## Plans inside plans
-`replace_vertex` adds at most the vertex's degree, one copy of the new graph, and three mentions of each of that graph's vertices. `replace_edge` adds that copy, one mention of each of its vertices and two entries to what `remove_edge` gives. So a level of nesting adds to the size, and never multiplies it. Wrapping a task in a setup and a cleanup task 23 times gives about 500 entries, and 1,000 times about 65,000, for two million edges.
-
-That stops at `substitute`, which still makes a copy for each mention. And if you put a plan in two places at each level, you get two copies at each.
-
-## Exceptions to a dense graph
-Edits to edges split a product into smaller ones around the exceptions, and compact the graph from time to time as it grows, so there's no need to call `simplified`. The first few exceptions cost the most. After k scattered ones, expect the size to have grown by up to about 3√k times what you began with, and by much less if they follow a pattern, or once there are hundreds. That goes for cliques and nested products too. A run of filters that each reject a few can reach about 4√k. If the expression makes an edge several times over, count each of them. Here's a thousand-by-thousand biclique, which begins with 2,000 entries:
-
-| Without | Entries, by `remove_edge` | By one `filter_edges` |
-|-|-|-|
-| One edge | 3,700 | 4,000 |
-| The 1,000 edges into one vertex, or out of one | under 6,000 | 2,000 |
-| An edge from each source, to the targets in order | under 35,000 | 20,000 |
-| 1,000 scattered edges | under 35,000 | 20,000 |
-
-- **Exceptions made while you build a graph** have the same limit as those made afterward, counting all that you've added as what you began with. Connecting 1,000 tasks one at a time, and removing one edge after each, stays under 17,000 entries and takes about 5 seconds. 100 phases of 20 tasks, with ten exceptions after each, stay under 50,000.
-- **A filter that goes by the order that the vertices are written in** can reject any number of edges and stay compact. Cutting a clique of 2,000 in two gives 15,000 entries.
-- **A filter that goes by which of a few groups each end is in** stays compact however the groups are mixed. Expect the size to grow by at most the number of groups times log₂ of the size, and usually half that. Dropping the edges within ten teams gives 11,000 entries for a product of two paths of 1,000, and 96,000 for a clique of 2,000. That's only a saving if there are far more vertices than groups: 100 groups with random rules between them leave 300,000 entries for that clique's million kept edges.
-- **A filter, or a run of them, that leaves many sources with the same targets** stays compact, and so does one that leaves many targets with the same sources. Dropping the edges from 500 of the biclique's sources to its odd targets gives 3,500 entries by one filter, and stays under 9,000 by a filter for each source. Each distinct list of neighbors costs about its length, so 50 random ones can reach 50,000.
-
-These aren't the smallest expressions, and `simplified` may shorten them.
-
-### Where that stops
-- **Scattered exceptions do add up.** Filtering out 10,000 of that biclique's edges gives 68,000 entries. A filter that keeps edges with no pattern can give about an entry for each.
-- **A filter that goes by an order other than the written one** may give a long expression, also where earlier edits changed the written order. Keeping the edges of a clique of 1,400 that agree with a shuffled order first lists half a million of them, and compacting only brings that down to 55,000.
-- **Compacting waits until edits have made the whole graph up to half as large again,** so sizes go up and down in a run. Beside a million unrelated entries, a small dense graph can reach half a million first. It also leaves alone a connected graph that has at most four entries for each vertex.
-- **The edit that compacts takes several times as long as the others,** and may rewrite any of the expression, which changes the order of `vertices`.
-
-## What's proved
-The proofs are for graphs of Int. Text is proved only for the demo's own calls, which make no bookings, and other vertex types are only tested. The proofs say what a call gives if it returns, and take it that your closures don't panic. They say nothing of time or memory.
-- `overlay`, `connect` and the calls that make a graph give exactly the vertices and edges that they should.
+## What's proved, and what's only tested
+The proofs are for graphs of Int, and for Text only in the demo's own calls, which make no bookings. They say what a call gives if it returns, and take it that your closures don't panic. These are proved:
+- Making, combining and editing graphs gives exactly the vertices and edges that you asked for, even when an edit compacts the graph.
 - `==` is true exactly when two graphs have the same vertices and edges, and `is_subgraph_of` exactly when the second has all of the first's.
-- Connecting distributes over overlaying on both sides, so the two ways of writing it are `==`. The algebra's other laws are in proved.stet.
-- `has_edge`, `has_vertex`, `vertices`, `successors`, `predecessors` and `edge_count` give the right answers. `edges` lists each edge once, and nothing else.
-- `each_edge` reaches each edge once, and nothing else, unless its closure fails. The one-line helper that hands an edge to the closure is only tested.
-- `has_edge` always ends and never panics, and it doesn't call `edges` or `each_edge`.
-- Every call that substitutes, merges, filters or reverses makes the change that was asked for, and no other. That includes the calls that compact the graph.
-- `descendants` and `ancestors` give exactly the vertices at the other end of a route. `shortest_route` gives a route that's in the graph and has the fewest edges, and gives none only if there's none.
-- `stages` has each vertex once, after all its predecessors, and either in the first stage or just after one of them. No stage is empty. It's refused exactly when the graph has a cycle.
-- A schedule has each task once, and all fit between 0 and its length. None starts before its predecessors are done, whether all start at their earliest or all at their latest.
-- Each booked task's earliest and latest start are exactly its time.
-- A task that isn't booked can't start before its earliest. Starting it after its latest would delay a booked task or the plan's end.
-- The critical chain is in the graph. It begins at 0 or at its first task's booked time, and its durations fill the time from then to the plan's end, so the plan can't be shorter.
-- A plan with a cycle or a negative duration is never scheduled, and a plan is refused only for a true reason:
-  - A `Cycle` is in the graph, has distinct vertices and is a shortest through the first of them.
-  - A `NegativeDuration` names a task that has one.
-  - `TooLong` means that some chain of tasks would end after the largest Int.
-  - A `BadBooking` names a task that you booked, and its reason is true. `:too_early` means that some chain of tasks before it can't end in time.
+- Connecting distributes over overlaying on both sides. The algebra's other laws are in proved.stet.
+- `has_edge`, `has_vertex`, `vertices`, `successors`, `predecessors` and `edge_count` give the right answers. `has_edge` always ends, never panics, and doesn't call `edges` or `each_edge`.
+- `edges` and `each_edge` give each edge once and nothing else, unless your closure fails.
+- Routes are as described above, and you're told that there's none only if there's none.
+- `stages` has each vertex once, in the right stage, and no stage is empty. It's refused exactly when the graph has a cycle.
+- A schedule has each task once, between 0 and its length. None starts before its predecessors are done, whether all start at their earliest or all at their latest, and each booked task starts exactly at its time.
+- No other task could start before its earliest or after its latest. The critical chain is as described, so the plan can't be shorter.
+- A plan with a cycle or a negative duration is never scheduled, and the reason for a refusal is always true.
 - Whenever `schedule` gives a schedule, `schedule_with_bookings` gives the very same one with no bookings.
-- `simplified` returns a smaller expression, or the very one that it was given. That it finds a smaller one is only tested.
-- One edit changes the size as the table says. No limit is proved for `filter_edges`. A vertex's degree is its number of successors plus its number of predecessors, and is at most twice the size.
+- `simplified` returns a smaller expression, or the very one that it was given.
+- One edit changes the size as the first table under Limits says.
+
+Two things are checked on every call, which would panic and not give a wrong answer. One is that `simplified` keeps the graph, by the proved `==`. The other is that the vertex blamed for a cycle is on one, by the proved `shortest_route`.
+
+These are only tested:
+- Other types of vertex behave as Ints do.
+- Calls other than `has_edge` end without a panic, which includes passing those two checks. They don't overflow the stack on expressions nested 200,000 deep.
+- Time and memory follow the size, so an edge test never expands the graph. The scripts in test/ run graphs of up to ten billion edges under limits on both.
+- A dense graph stays compact through a run of edits or filters. The proved limits are for one edit, and would let a run list every edge.
+- Compacting and `simplified` do find smaller expressions.
+- `fold`, printing, the order of `vertices` and of a stage, and the one line that hands an edge to `each_edge`'s closure are right. A schedule keeps choosing the same one of several critical chains.
+
+## Limits
+### Size after one edit
+A vertex's degree is its number of successors plus its number of predecessors, and is at most twice the size. No limit is proved for `filter_edges`.
 
 | After | The size is |
 |-|-|
 | `map`, `merge_vertices`, `reversed` | the same |
 | `filter_vertices`, `remove_vertex` | no larger |
-| `substitute` | what it is with each mention of a vertex replaced by that vertex's graph |
-| `replace_vertex` | no larger than `substitute` would make it, and larger than it was by at most the vertex's degree, plus the size of the new graph, plus the lesser of twice that size and three times its number of vertices |
+| `substitute` | what it is with a copy of a vertex's graph for each mention of it, so simplify a list of edges first |
+| `replace_vertex` | no larger than `substitute` would make it. It grows by at most the vertex's degree, plus the new graph's size, plus the lesser of twice that size and three times its number of vertices |
 | `remove_edge`, `contract_edge` | at most four times what it was |
 | `reverse_edge` | at most four times what it was, plus 2 |
-| `replace_edge` | at most four times what it was, plus 2, plus twice the size of the new graph. It's also at most what `remove_edge` gives, plus 2, plus the new graph's size and its number of vertices |
+| `replace_edge` | at most what `remove_edge` gives, plus 2, plus the new graph's size and its number of vertices. So it's at most four times what it was, plus 2, plus twice the new graph's size |
 
-**Checked on every call.** If either check failed, the call would panic and not give a wrong answer. That they never fail is only tested.
-- **That `simplified` keeps the graph.** It compares each part that it changed with the original by the proved `==`.
-- **That the vertex blamed for a cycle is on one.** The proved `shortest_route` has to find the cycle before it's reported.
+So nest plans with `replace_vertex` or `replace_edge`, where a level adds to the size and never multiplies it. Wrapping a task in a setup and a cleanup 23 times gives about 500 entries, and 1,000 times about 65,000, for two million edges. A plan that you put in two places at each level is still copied twice at each.
 
-**Only tested:**
-- **Time and memory,** and so that an edge test never expands the graph. A test runs `has_edge` on 400 million edges under limits on both. test/scale.stet does so for queries and edits on ten billion edges, and names the check that goes over. test/plans.stet does so for routes, stages and schedules, with and without bookings. tests/costs.tests limits the time to count, compare and simplify deep expressions of generated shapes. It and test/unrelated.stet limit the time to simplify graphs that share no vertex.
-- **That a dense graph stays compact through many exceptions.** The proved limits are for one edit, and would let a run of edits list every edge. tests/compactness.tests holds generated shapes, runs of edits and filters to about the sizes given above, and test/exceptions.stet makes a thousand exceptions to a million edges. test/growing.stet and test/phases.stet make them while building, and test/filters.stet runs filters by groups and runs of filters. That compacting finds a smaller expression is only tested, by these and tests/nesting.tests.
-- **That nesting doesn't overflow the stack,** apart from `has_edge`. test/scale.stet and test/plans.stet run expressions nested 200,000 deep.
-- **That the other calls end without a panic.**
-- **`fold`,** against a model that lists every edge. The proved calls are tested against that model too.
-- **The order within a stage,** against that model.
-- **By examples:** printing, the order of `vertices`, that a schedule keeps choosing the same one of several critical chains, and what `simplified` finds.
+### Size after many exceptions
+Edits to edges keep a dense graph compact by themselves, though `simplified` may shorten it further. After k scattered exceptions, expect the size to have grown by up to about 3√k times what you began with, or 4√k for a run of filters that each reject a few. The first few cost the most, and it's much less if they follow a pattern or there are hundreds. That goes for cliques and nested products too. Count an edge once for each time that the expression makes it. If you make exceptions while you build, count all that you've added as what you began with.
+
+Below, "the biclique" is a thousand tasks before another thousand, which begins with 2,000 entries.
+
+| The biclique without | Entries, by `remove_edge` | By one `filter_edges` |
+|-|-|-|
+| One edge | 3,700 | 4,000 |
+| The 1,000 edges into one vertex, or out of one | under 6,000 | 2,000 |
+| An edge from each source, in order or scattered | under 35,000 | 20,000 |
+| 10,000 scattered edges | | 68,000 |
+
+| If you | Expect | For example |
+|-|-|-|
+| Make exceptions while you build | The same limit as afterward | 1,000 tasks with one exception after each stay under 17,000 entries, and 100 phases of 20 with ten after each stay under 50,000. |
+| Filter by the written order | A compact graph, however many edges you reject | Cutting a clique of 2,000 in two gives 15,000. |
+| Filter by which group each end is in | Growth by at most the number of groups times log₂ of the size, and usually half that, however they're mixed. That only saves if there are far more vertices than groups | Dropping the edges within ten teams gives 11,000 for a product of two paths of 1,000, and 96,000 for a clique of 2,000. 100 groups with random rules leave 300,000 for that clique's million kept edges. |
+| Leave many sources with the same targets, or the reverse | About its length for each distinct list of neighbors | Dropping the edges from 500 of the biclique's sources to its odd targets gives 3,500 by one filter, and under 9,000 by one for each source. 50 random lists can reach 50,000. |
+| Filter by another order, or one that earlier edits changed | Possibly a long expression | Keeping the edges of a clique of 1,400 that agree with a shuffled order lists half a million, which compacting brings down to 55,000. |
+| Filter with no pattern | Up to about an entry for each kept edge | |
+
+Compacting waits until edits have made the whole graph up to half as large again, so sizes go up and down. Beside a million unrelated entries, a small dense graph can reach half a million first. It leaves alone a connected graph that has at most four entries for each vertex. The edit that compacts takes several times as long as the others, and may rewrite any of the expression, which changes the order of `vertices`.
+
+`simplified` can end far from the smallest expression. It leaves `a * a * a` as it is, and a clique whose vertices have been merged.
+
+### Time and memory
+Building a graph a piece at a time is cheap, and there's no limit on nesting. Most other calls read the whole expression once or a few times, even `has_edge` or a short route. So use `each_edge` or `descendants`, and don't ask about each vertex or pair in turn.
+
+**Comparing and counting** by `==`, `is_subgraph_of` and `edge_count` take memory that follows the size. If the same vertices are in many large products in unrelated orders, the time can approach the size times the number of vertices.
+
+**Routes, stages and schedules** take memory that follows the size, and at worst the size times its logarithm in time. A schedule asks for each duration once. With bookings it takes about half as long again and a sixth more memory, plus a little for each booking.
+
+**`each_edge`, `edges` and `filter_edges`** visit every edge. A filter may ask about one several times, and for each product that makes it.
+
+| Call | On | Takes |
+|-|-|-|
+| Comparing, counting | Ten billion edges, however nested | under a second |
+| | Two cliques of the same 200,000 vertices, one shuffled | 3 to 8 s |
+| | A million tasks in row and column cliques | about 20 s to count, and up to a minute to compare |
+| Routes, stages, schedules | A million entries for 4.9 billion edges | 0.1 to 0.3 s, and about 200 MB |
+| | Twenty million such entries | up to 8 s, and under 4 GB |
+| | Five million random edges | up to 10 s |
+| `filter_edges` | A dense graph of a million edges | up to half a second, or a second if it keeps most with no pattern |
+| | A million entries | a few seconds |
+| Edits to single edges | The biclique | a few seconds for 1,000, and about 15 s for 5,000 |
+| | One after each call of `connect` | about 5 s for 1,000, and a minute for 3,000 |
+| `simplified` | A million listed edges that make one product | about a second |
+| | Half a million to a million random edges | 15 to 40 s |
+| | 600 cliques of nearly the same 1,000 vertices | one or two minutes |
+| | 40,000 small products over 80 vertices | half a minute, which grows with the square of their number |
+| | Graphs that share no vertex | about as long as each alone, added up |
+| | A filtered clique of 1,000 beside a path of 500,000 | about 5 s, or 20 s if they share a vertex |
